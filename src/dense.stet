@@ -1,0 +1,90 @@
+// The (s,c)-dense code, which gives each rank a code of whole bytes.
+//
+// The byte values below a chosen split are stoppers, and the others are continuers. A code is any
+// number of continuers and then one stopper. Every such sequence is the code of a rank, and the
+// shortest go to the lowest ranks. With 200 stoppers, the codes begin:
+//
+//   rank 0   [0]         rank 200   [200, 0]         rank 11,400   [200, 200, 0]
+//   rank 199 [199]       rank 400   [201, 0]
+
+// How many of the 256 byte values are stoppers.
+pub type Split = Int where 1 <= it <= 256
+
+// How many items a list in memory can have.
+pub type Count = Int where 0 <= it <= 1 << 48
+
+// The continuers count in base 256 - split, with digits that start from 1 and not from 0.
+spec fn continuers(split: Split, number: Int) -> [u8] {
+  if number <= 0 or split == 256 { return [] }
+  base = 256 - split
+  continuers(split, (number - 1) / base) + [u8.wrap(split + (number - 1) % base)]
+}
+
+pub spec fn code_of(split: Split, rank: Int) -> [u8] {
+  continuers(split, rank / split) + [u8.wrap(rank % split)]
+}
+
+pub fn encode(split: Split, rank: Size) -> List<u8> {
+  require split < 256 or rank < 256  // With no continuers, there are only 256 codes.
+
+  claim result == code_of(split, rank)
+
+  // A code's last byte is a stopper, and no other is.
+  claim result.size > 0 and result[result.size - 1] < split
+  claim every i in 0..result.size - 1 { result[i] >= split }
+
+  var code: List<u8> = [u8(rank % split)], number = rank / split
+  while number > 0 {
+    invariant continuers(split, number) + code == code_of(split, rank)
+
+    code.insert(0, u8(split + (number - 1) % (256 - split)))
+    number = (number - 1) / (256 - split)
+  }
+
+  code
+}
+
+// Returns the rank whose code starts at `at`, and where that code ends. Returns none if the code is
+// cut short, or its rank isn't below `ranks`.
+pub fn decode(split: Split, ranks: Count, coded: [u8], at: Size) -> (Size, Size)? {
+  require at <= coded.size
+
+  claim if result is some((rank, end)) {
+    rank < ranks and at < end <= coded.size and coded[at..end] == code_of(split, rank)
+  }
+
+  var number = 0
+  for i in at..coded.size {
+    invariant 0 <= number <= ranks and coded[at..i] == continuers(split, number)
+
+    byte = Int(coded[i])
+    if byte < split {
+      rank = number * split + byte
+      return if rank < ranks { (rank, i + 1) } else { none }
+    }
+
+    number = number * (256 - split) + (byte - split) + 1
+    if number >= ranks { return none }
+  }
+
+  none
+}
+
+// No two ranks share a code, so a code can only be decoded as the rank that it was made for.
+pub proof fn codes_differ(split: Split, a: Size, b: Size) {
+  require split < 256 or max(a, b) < 256
+
+  claim if code_of(split, a) == code_of(split, b) { a == b }
+
+  continuers_differ(split, a / split, b / split)
+}
+
+proof fn continuers_differ(split: Split, a: Int, b: Int) {
+  require a >= 0, b >= 0
+
+  claim if split < 256 and continuers(split, a) == continuers(split, b) { a == b }
+
+  if split < 256 and a > 0 and b > 0 {
+    continuers_differ(split, (a - 1) / (256 - split), (b - 1) / (256 - split))
+  }
+}

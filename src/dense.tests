@@ -1,0 +1,42 @@
+test encode {
+  200, 0      => [0]
+  200, 199    => [199]
+  200, 200    => [200, 0]
+  200, 400    => [201, 0]
+  200, 11_399 => [255, 199]
+  200, 11_400 => [200, 200, 0]
+  1, 0        => [0]
+  1, 256      => [1, 1, 0]
+  255, 1021   => [255, 255, 255, 255, 1]
+  256, 255    => [255]
+}
+
+test "every code of up to two bytes is used, in order" {
+  split = each(1, 2, 128, 200, 255)
+  var codes = List.filled_by(split, stopper => [u8(stopper)].list())
+  for continuer in split..256 {
+    for stopper in 0..split { codes.push([u8(continuer), u8(stopper)]) }
+  }
+
+  for rank, code in codes { expect encode(split, rank) == code }
+  expect encode(split, codes.size).size == 3
+}
+
+test "decoding undoes encoding, wherever the code is" (
+  split: Split,
+  number: u16,
+  before: List<u8>,
+  after: List<u8>,
+) {
+  rank = if split == 256 { Int(number) % 256 } else { Int(number) }
+  code = encode(split, rank)
+  coded = before + code + after
+  expect decode(split, rank + 1, coded, before.size) == (rank, before.size + code.size)
+  expect decode(split, rank, coded, before.size) is none
+}
+
+test "a code that's cut short, or too long for any rank, is refused" {
+  expect decode(200, 1000, [], 0) is none
+  expect decode(200, 1000, [200], 0) is none
+  expect decode(1, 1 << 48, List.filled(100, u8(255)) + [0], 0) is none
+}
