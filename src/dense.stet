@@ -14,7 +14,7 @@ pub type Split = Int where 1 <= it <= 256
 pub type Count = Int where 0 <= it <= 1 << 48
 
 // The continuers count in base 256 - split, with digits that start from 1 and not from 0.
-spec fn continuers(split: Split, number: Int) -> [u8] {
+pub spec fn continuers(split: Split, number: Int) -> [u8] {
   if number <= 0 or split == 256 { return [] }
   base = 256 - split
   continuers(split, (number - 1) / base) + [u8.wrap(split + (number - 1) % base)]
