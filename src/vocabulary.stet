@@ -1,0 +1,92 @@
+// The distinct tokens of an archive, listed by rank, with the most used first.
+//
+// It's stored as a count, and then each token as what it adds to the start of the one before it.
+// Tokens that are used equally often are in alphabetical order, so most share a few bytes.
+//
+//   1 byte   bit 7: the token is a word
+//            bits 4 to 6: how many bytes it shares with the one before
+//            bits 0 to 3: how many bytes it adds, or 15 for more than 14
+//   varint   only after a 15: how many it adds beyond that
+//   bytes    those that it adds
+import cursor
+import leb128
+import ./tokens
+
+const max_shared = 7
+const long_size = 15
+
+// So many zeros follow the last spelling that any short one can be copied as a whole block.
+const block_size = 16
+
+pub type Vocabulary {
+  spellings: List<u8> = List.filled(block_size, u8(0)),
+  starts: List<Size> = [0],
+  // This is stored, so that a later version of Unicode can't change where spaces are restored.
+  pub readonly is_word: List<Bool> = [],
+}
+
+// The stored bytes can't be a vocabulary.
+pub type Invalid {}
+
+// Returns the ids of the tokens in order of rank.
+pub fn ranking(spellings: [List<u8>], uses: [Size]) -> List<Int> {
+  require spellings.size == uses.size
+
+  var ids = List.filled_by(spellings.size, id => id)
+  ids.sort_by(id => spellings[id][..])
+  ids.sort_by_int(id => -uses[id])
+  ids
+}
+
+pub fn Vocabulary.of(ranked: [[u8]]) -> Vocabulary {
+  var vocabulary = Vocabulary {}
+  for token in ranked { vocabulary.push(0, token, tokens.is_in_word(token, 0)) }
+  vocabulary
+}
+
+// Adds a token that begins with `shared` bytes of the one before.
+fn Vocabulary.push(edit self, shared: Size, added: [u8], is_word: Bool) {
+  start = @starts[@size()]
+  @spellings.grow_by(shared + added.size, 0)
+  if shared > 0 { @spellings.copy_items(@starts[@size() - 1], start, shared) }
+  @spellings[start + shared..start + shared + added.size].copy_from(added)
+  @starts.push(start + shared + added.size)
+  @is_word.push(is_word)
+}
+
+pub fn Vocabulary.size(self) -> Size { @is_word.size }
+
+pub fn Vocabulary.spelling(self, rank: Size) -> [u8] {
+  @spellings[@starts[rank]..@starts[rank + 1]]
+}
+
+pub fn Vocabulary.write(self, edit out: List<u8>) {
+  leb128.put(edit out, u64(@size()))
+  for rank in 0..@size() {
+    token = @spelling(rank)
+    shared = if rank == 0 {
+      0
+    } else {
+      min(token.common_prefix(@spelling(rank - 1)).size, max_shared)
+    }
+
+    added = token.size - shared
+    out.push(u8((Int(@is_word[rank]) << 7) | (shared << 4) | min(added, long_size)))
+    if added >= long_size { leb128.put(edit out, u64(added - long_size)) }
+    out.extend(token[shared..])
+  }
+}
+
+pub fn Vocabulary.read(edit input: cursor.Cursor) -> Vocabulary {
+  var vocabulary = Vocabulary {}, previous_size = 0
+  for _ in 0..input.varint_size() {
+    header = Int(input.u8())
+    (shared, short_size) = ((header >> 4) & max_shared, header & long_size)
+    added = input.bytes(short_size + if short_size == long_size { input.varint_size() } else { 0 })
+    if shared > previous_size or shared + added.size == 0 { fail Invalid {} }
+    vocabulary.push(shared, added, header >= 0x80)
+    previous_size = shared + added.size
+  }
+
+  vocabulary
+}
