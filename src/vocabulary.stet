@@ -60,6 +60,20 @@ pub fn Vocabulary.spelling(self, rank: Size) -> [u8] {
   @spellings[@starts[rank]..@starts[rank + 1]]
 }
 
+// Writes a token at `out[at..]`, and returns where it ends. It may also write junk after that.
+pub inline fn Vocabulary.copy_to(self, rank: Size, edit out: List<u8>, at: Size) -> Size {
+  (start, end) = (@starts[rank], @starts[rank + 1])
+  size = end - start
+  if at + size + block_size > out.size { out.grow_to(at + size + 4096, 0) }
+  if size <= block_size {
+    out[at..at + block_size].copy_from(@spellings[start..start + block_size])
+  } else {
+    out[at..at + size].copy_from(@spellings[start..end])
+  }
+
+  at + size
+}
+
 pub fn Vocabulary.write(self, edit out: List<u8>) {
   leb128.put(edit out, u64(@size()))
   for rank in 0..@size() {

@@ -1,0 +1,89 @@
+// Turns whole texts into codes and back. These loops do what `dense.encode` and `dense.decode` do,
+// without a branch on the size of each code, which a processor can't predict.
+import ./dense { Split }
+import ./vocabulary { Vocabulary }
+
+const batch_size = 2048
+
+// The coded text has a code that's cut short, or that no token has.
+pub type BadCode {}
+
+// The code of each token id.
+pub type Encoder { split: Split, ranks: List<Size>, short_codes: List<u64> }
+
+// `ranked_ids` has every id once, in order of rank.
+pub fn Encoder.new(split: Split, ranked_ids: [Int]) -> Encoder {
+  var ranks = List<Size>.filled(ranked_ids.size, 0)
+  var short_codes = List.filled(ranked_ids.size, u64(0))
+  for rank, id in ranked_ids {
+    ranks[id] = rank
+
+    // A short code has its size in the top byte. One that doesn't fit below that is left as 0.
+    code = dense.encode(split, rank)
+    if code.size < 8 {
+      short_codes[id] = code.load_le64_padded() | (u64(code.size) << 56)
+    }
+  }
+
+  Encoder { split, ranks, short_codes }
+}
+
+pub fn Encoder.encode(self, ids: [u32]) -> List<u8> {
+  var out = List<u8>(), at: Size = 0
+  for id in ids {
+    if at + 8 > out.size { out.grow_to(at + 4096, 0) }
+    code = @short_codes[id]
+    if code == 0 {
+      out.truncate(at)
+      out.extend(dense.encode(@split, @ranks[id]))
+      at = out.size
+    } else {
+      out.store_le64(at, code)
+      at += Int(code >> 56)
+    }
+  }
+
+  out.truncate(at)
+  out
+}
+
+// Returns the text that the codes stand for, with the spaces between its words put back.
+pub fn decode(split: Split, vocabulary: Vocabulary, coded: [u8]) -> List<u8> {
+  var out = List.filled(3 * coded.size + 1, u8(0)), at: Size = 0, after_word = false
+  var ranks = [0; batch_size], number = 0
+  for batch in coded.chunks(batch_size) {
+    count = decode_ranks(split, vocabulary.size(), batch, edit number, edit ranks)
+    for rank in ranks[..count] {
+      if rank >= vocabulary.size() { fail BadCode {} }
+      is_word = vocabulary.is_word[rank]
+      out[at] = ' '
+      at = vocabulary.copy_to(rank, edit out, at + Int(is_word & after_word))
+      after_word = is_word
+    }
+  }
+
+  if number > 0 { fail BadCode {} }
+  out.truncate(at)
+  out
+}
+
+// Stores the rank of each code that ends in the batch, and returns how many there are. `number`
+// carries the continuers of an unfinished code from one batch to the next.
+inline fn decode_ranks(
+  split: Split,
+  limit: Size,
+  batch: [u8],
+  edit number: Int,
+  edit ranks: [Int],
+) -> Size {
+  var count: Size = 0
+  for byte in batch {
+    is_stopper = byte < split
+    ranks[count] = number * split + byte
+    count += Int(is_stopper)
+    number = (number * (256 - split) + (byte - split) + 1) & (Int(is_stopper) - 1)
+    if number > limit { fail BadCode {} }
+  }
+
+  count
+}

@@ -1,0 +1,48 @@
+const word_count = 3000
+const words: List<Text> = List.filled_by(word_count, n => "w{n}")
+const numbered: Vocabulary = Vocabulary.of(words.map(word => word.bytes))
+
+test "a space is put back only between two words" {
+  few = Vocabulary.of(["the".bytes, "Llanfairpwllgwyngyll".bytes, ", ".bytes])
+  expect decode(2, few, [0, 1, 2, 0, 0, 0]) == "the Llanfairpwllgwyngyll, the the".bytes
+  expect decode(2, few, []) == []
+}
+
+// With 255 stoppers, the later words have codes of up to 12 bytes.
+test "a long text has the codes that the dense code gives, and decodes again" {
+  split = each(1, 2, 200, 254, 255)
+  ids = List.filled_by(4000, i => u32(i * 7 % word_count))
+  coded = Encoder(split, List.filled_by(word_count, id => id)).encode(ids)
+  expect coded == ids.flat_map(id => dense.encode(split, id))
+  expect decode(split, numbered, coded) == ids.map(id => words[id]).join(" ").bytes
+}
+
+test "ids are coded by their ranks" {
+  expect Encoder(2, [2, 0, 1]).encode([0, 1, 2]) == [1, 2, 0, 0]
+}
+
+// Decodes one code at a time, with the proved decoder.
+fn decode_plainly(split: Split, coded: [u8]) -> List<u8>? {
+  var found = List<Text>(), at = 0
+  while at < coded.size {
+    (rank, end) = try dense.decode(split, word_count, coded, at)
+    found.push(words[rank])
+    at = end
+  }
+
+  found.join(" ").into_bytes()
+}
+
+test "any bytes decode as they do one code at a time" (split: Split, coded: List<u8>) {
+  if decode_plainly(split, coded) is some(text) {
+    expect decode(split, numbered, coded) == text
+  } else {
+    expect decode(split, numbered, coded) fails BadCode {}
+  }
+}
+
+test "a code that's cut short, or past the last rank, is refused" {
+  expect decode(200, numbered, [5, 200]) fails BadCode {}
+  expect decode(200, numbered, dense.encode(200, word_count)) fails BadCode {}
+  expect decode(1, numbered, List.filled(100, u8(255))) fails BadCode {}
+}
