@@ -1,0 +1,100 @@
+// An archive holds any number of newsletters, which share one vocabulary and one split.
+//
+//   8 bytes   "NEWSPACK"
+//   1 byte    the format's version, 1
+//   1 byte    the number of stoppers, less one
+//   ...       the vocabulary (see vocabulary.stet)
+//   varint    the number of newsletters, and for each:
+//               its name, in UTF-8, after a varint of its size
+//               a varint of the size of its text
+//               its coded text, after a varint of its size
+//   4 bytes   the CRC-32C of all the above, lowest byte first
+import crc
+import cursor
+import leb128
+import ./coding
+import ./dense { Split }
+import ./names { Name }
+import ./splits
+import ./tally { Tally }
+import ./vocabulary { Vocabulary }
+
+pub const signature = "NEWSPACK"
+const version = 1
+
+pub table Problem | message: Str {
+  not_an_archive  | "it isn't an archive of newsletters"
+  unknown_version | "it was packed by a later version of this program"
+  damaged         | "it's damaged or incomplete"
+}
+
+// Collects newsletters. No code can be chosen until they've all been counted.
+pub type Packer { tally: Tally, drafts: List<Draft> }
+type Draft { name: Name, text_size: Size, ids: List<u32> }
+
+pub fn Packer.new() -> Packer { Packer { tally: Tally(), drafts: [] } }
+
+pub fn Packer.add(edit self, name: Name, text: [u8]) {
+  @drafts.push(Draft { name, text_size: text.size, ids: @tally.ids_of(text) })
+}
+
+// Returns the archive's bytes.
+pub fn Packer.finish(self) -> List<u8> {
+  spellings = @tally.spellings[..]
+  var uses = List<Size>.filled(spellings.size, 0)
+  for draft in @drafts {
+    for id in draft.ids { uses[id] += 1 }
+  }
+
+  ranked_ids = vocabulary.ranking(spellings, uses)
+  split = splits.best(ranked_ids.map(id => uses[id]))
+  encoder = coding.Encoder(split, ranked_ids)
+
+  var out = concat([signature, [u8(version), u8(split - 1)]])
+  Vocabulary.of(ranked_ids.map(id => spellings[id][..])).write(edit out)
+  leb128.put(edit out, u64(@drafts.size))
+  for draft in @drafts {
+    cursor.put_length_prefixed(edit out, draft.name)
+    leb128.put(edit out, u64(draft.text_size))
+    cursor.put_length_prefixed(edit out, encoder.encode(draft.ids))
+  }
+
+  out.put_le32(crc.crc32c(0, out))
+  out
+}
+
+// An archive that's been opened. Its coded texts are still the bytes that it was read from.
+pub data Archive { split: Split, vocabulary: Vocabulary, newsletters: List<Newsletter> }
+pub data Newsletter { name: Name, text_size: Size, coded: [u8] }
+
+pub fn open(bytes: [u8]) -> Archive {
+  if not bytes.starts_with(signature) { fail Problem.not_an_archive }
+  body = bytes[..bytes.size - 4]
+  if bytes.load_le32(body.size) != crc.crc32c(0, body) { fail Problem.damaged }
+  if body.get(signature.size) != version { fail Problem.unknown_version }
+  parse(body[signature.size + 1..]) catch _ { fail Problem.damaged }
+}
+
+fn parse(bytes: [u8]) -> Archive {
+  var input = cursor.new(bytes)
+  split = Int(input.u8()) + 1
+  words = Vocabulary.read(edit input)
+  if split == 256 and words.size() > 256 { fail Problem.damaged }
+
+  var newsletters = List<Newsletter>()
+  for _ in 0..input.varint_size() {
+    path = input.length_prefixed().utf8() else fail Problem.damaged
+    name = Name.of(path) else fail Problem.damaged
+    text_size = input.varint_size()
+    newsletters.push(Newsletter { name, text_size, coded: input.length_prefixed() })
+  }
+
+  if not input.is_at_end() { fail Problem.damaged }
+  Archive { split, vocabulary: words, newsletters }
+}
+
+pub fn Archive.text_of(self, newsletter: Newsletter) -> List<u8> {
+  text = coding.decode(@split, @vocabulary, newsletter.coded) catch _ { fail Problem.damaged }
+  if text.size != newsletter.text_size { fail Problem.damaged }
+  text
+}
