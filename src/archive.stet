@@ -64,7 +64,7 @@ pub fn Packer.finish(self) -> List<u8> {
 }
 
 // An archive that's been opened. Its coded texts are still the bytes that it was read from.
-pub data Archive { split: Split, vocabulary: Vocabulary, newsletters: List<Newsletter> }
+pub data Archive { size: Size, split: Split, vocabulary: Vocabulary, newsletters: List<Newsletter> }
 pub data Newsletter { name: Name, text_size: Size, coded: [u8] }
 
 pub fn open(bytes: [u8]) -> Archive {
@@ -72,11 +72,11 @@ pub fn open(bytes: [u8]) -> Archive {
   body = bytes[..bytes.size - 4]
   if bytes.load_le32(body.size) != crc.crc32c(0, body) { fail Problem.damaged }
   if body.get(signature.size) != version { fail Problem.unknown_version }
-  parse(body[signature.size + 1..]) catch _ { fail Problem.damaged }
+  parse(body[signature.size + 1..], bytes.size) catch _ { fail Problem.damaged }
 }
 
-fn parse(bytes: [u8]) -> Archive {
-  var input = cursor.new(bytes)
+fn parse(contents: [u8], size: Size) -> Archive {
+  var input = cursor.new(contents)
   split = Int(input.u8()) + 1
   words = Vocabulary.read(edit input)
   if split == 256 and words.size() > 256 { fail Problem.damaged }
@@ -90,7 +90,7 @@ fn parse(bytes: [u8]) -> Archive {
   }
 
   if not input.is_at_end() { fail Problem.damaged }
-  Archive { split, vocabulary: words, newsletters }
+  Archive { size, split, vocabulary: words, newsletters }
 }
 
 pub fn Archive.text_of(self, newsletter: Newsletter) -> List<u8> {

@@ -5,13 +5,16 @@ import io
 import system
 import ./archive { Archive }
 import ./names { Name }
+import ./summary
 
 const failure_code = 2
 
 // Packs newsletters into one small archive, and searches them without unpacking it.
 type Command =
-  | pack(files: Files, Pack)           // pack text files into an archive
-  | unpack(archive: cli.File, Unpack)  // restore every newsletter to a folder
+  | pack(files: Files, Pack)             // pack text files into an archive
+  | unpack(archive: cli.File, Unpack)    // restore every newsletter to a folder
+  | show(archive: cli.File, name: Text)  // print one newsletter
+  | info(archive: cli.File)              // list the newsletters, and say how they're coded
 
 type Files = List<cli.File> where it.size > 0
 
@@ -88,6 +91,13 @@ fn unpack(opened: Archive, into: Path) {
   }
 }
 
+fn show(opened: Archive, name: Str) {
+  newsletter = opened.newsletters.first_where(each_one => each_one.name == name)
+    else fail Refusal { message: "the archive has no newsletter named {name}" }
+  text = opened.text_of(newsletter)
+  io.with_stdout(add => add(text))
+}
+
 fn with_archive<E>(file: cli.File, use: fn(Archive) fails E) {
   bytes = io.read(file.path())
   use(archive.open(bytes))
@@ -97,6 +107,8 @@ fn run(command: Command) -> u8 {
   match command {
     :pack(files, options) => pack(files, options.out.path())
     :unpack(file, options) => with_archive(file, opened => unpack(opened, options.into.path()))
+    :show(file, name) => with_archive(file, opened => show(opened, name))
+    :info(file) => with_archive(file, opened => io.with_stdout(add => add(summary.of(opened))))
   }
 
   0

@@ -75,6 +75,31 @@ test "a damaged archive is refused before anything is unpacked" with scenarios {
   })
 }
 
+test "show prints one newsletter" with scenarios {
+  with_archive_of_two(() => {
+    expect run_command("show news.pack june.txt") == CommandResult { stdout: june }
+    expect run_command("show news.pack may.txt")
+      == refused("the archive has no newsletter named may.txt")
+  })
+}
+
+test "info lists the newsletters, and says how they're coded" with scenarios {
+  with_archive_of_two(() => {
+    expected = """
+            text        coded  name
+              68           21  1947/may.txt
+              47            9  june.txt
+             115           30  in all
+
+      vocabulary: 26 words and separators
+      split:      26 byte values end a code, and 230 continue one
+      archive:    182 bytes
+
+      """
+    expect run_command("info news.pack") == CommandResult { stdout: expected }
+  })
+}
+
 test "whatever fails, the archive is the old one or the new one" with scenarios {
   with_archive_of_two(() => check_all_or_nothing("pack june.txt -o news.pack"))
 }
