@@ -88,3 +88,79 @@ proof fn continuers_differ(split: Split, a: Int, b: Int) {
     continuers_differ(split, (a - 1) / (256 - split), (b - 1) / (256 - split))
   }
 }
+
+// A code starts at the start of the text, and after each stopper.
+pub fn is_code_start(split: Split, coded: [u8], at: Size) -> Bool {
+  require at <= coded.size
+
+  at == 0 or coded[at - 1] < split
+}
+
+// Returns the start of the code that the byte at `at` is part of.
+pub fn code_start(split: Split, coded: [u8], at: Size) -> Size {
+  require at <= coded.size
+
+  claim result <= at and is_code_start(split, coded, result)
+  claim every i in result..at { coded[i] >= split }
+
+  var start = at
+  while not is_code_start(split, coded, start) { start -= 1 }
+  start
+}
+
+// Returns the first place, from `from` on, where a code starts and the bytes are `wanted`. Nothing
+// is decoded. The bytes alone aren't enough, since a short code is also the end of longer ones.
+pub fn find(split: Split, coded: [u8], wanted: [u8], from: Size) -> Size? {
+  claim if result is some(at) { from <= at and is_match(split, coded, wanted, at) }
+  claim every skipped in from..(result else coded.size + 1) {
+    not is_match(split, coded, wanted, skipped)
+  }
+
+  var next = from
+  while next <= coded.size {
+    invariant from <= next
+      and every skipped in from..next { not is_match(split, coded, wanted, skipped) }
+
+    prove every i in next..coded.size + 1 {
+      appears_at(coded, wanted, i) == appears_at(coded[next..], wanted, i - next)
+    }
+
+    at = next + try coded[next..].find_bytes(wanted)
+    if is_code_start(split, coded, at) { return at }
+    next = at + 1
+  }
+
+  none
+}
+
+pub spec fn is_match(split: Split, coded: [u8], wanted: [u8], at: Int) -> Bool {
+  0 <= at <= coded.size and appears_at(coded, wanted, at) and (at == 0 or coded[at - 1] < split)
+}
+
+// The codes of some ranks, one after another.
+spec fn codes_of(split: Split, ranks: [Size]) -> [u8] {
+  last = ranks.last() else return []
+  codes_of(split, ranks[..ranks.size - 1]) + code_of(split, last)
+}
+
+// In a text made of real codes, what comes before a match is a whole number of those codes.
+pub proof fn no_match_starts_inside_a_code(split: Split, ranks: [Size], wanted: [u8], at: Int) {
+  require is_match(split, codes_of(split, ranks), wanted, at)
+
+  claim any count in 0..ranks.size + 1 { at == codes_of(split, ranks[..count]).size }
+
+  if at < codes_of(split, ranks).size {
+    earlier = ranks[..ranks.size - 1]
+    only_continuers(split, ranks[ranks.size - 1] / split)
+    prove at <= codes_of(split, earlier).size
+    no_match_starts_inside_a_code(split, earlier, [], at)
+  } else {
+    prove at == codes_of(split, ranks[..ranks.size]).size
+  }
+}
+
+proof fn only_continuers(split: Split, number: Int) {
+  claim every byte in continuers(split, number) { byte >= split }
+
+  if number > 0 and split < 256 { only_continuers(split, (number - 1) / (256 - split)) }
+}

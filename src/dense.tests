@@ -40,3 +40,13 @@ test "a code that's cut short, or too long for any rank, is refused" {
   expect decode(200, 1000, [200], 0) is none
   expect decode(1, 1 << 48, List.filled(100, u8(255)) + [0], 0) is none
 }
+
+test "bytes that are only the end of a longer code aren't a match" {
+  coded: List<u8> = [200, 7, 201, 200, 7, 7, 200, 7]
+  expect find(200, coded, [7], 0) == 5
+  expect find(200, coded, [7], 6) is none
+  expect find(200, coded, [200, 7], 0) == 0
+  expect find(200, coded, [200, 7], 1) == 6
+  expect find(200, coded, [7, 7], 0) is none
+  expect List.filled_by(9, at => code_start(200, coded, at)) == [0, 0, 2, 2, 2, 5, 6, 6, 8]
+}
