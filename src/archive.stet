@@ -98,3 +98,8 @@ pub fn Archive.text_of(self, newsletter: Newsletter) -> List<u8> {
   if text.size != newsletter.text_size { fail Problem.damaged }
   text
 }
+
+// Returns the rank whose code starts at `at` in a newsletter's coded text, and where the code ends.
+pub inline fn Archive.decode_at(self, coded: [u8], at: Size) -> (Size, Size) {
+  dense.decode(@split, @vocabulary.size(), coded, at) else fail Problem.damaged
+}

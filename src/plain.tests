@@ -29,6 +29,19 @@ pub fn tokens(text: [u8]) -> List<List<u8>> {
   kept
 }
 
+// Every offset where the text has the phrase's bytes, and neither end cuts a word or a character.
+pub fn matches(text: [u8], phrase: [u8]) -> List<Int> {
+  all = characters(text)
+  var cuts = Set.of([0, text.size])
+  for i in 1..all.size {
+    if not (all[i - 1].is_in_word and all[i].is_in_word) { cuts.add(all[i].start) }
+  }
+
+  List
+    .filled_by(text.size, at => at)
+    .filter(at => text[at..].starts_with(phrase) and cuts.has(at) and cuts.has(at + phrase.size))
+}
+
 // Generated text is made of these few pieces, so that words and phrases often repeat. The lone
 // bytes aren't valid UTF-8, but can join up into a letter or a dash.
 pub type Piece =

@@ -69,6 +69,11 @@ pub fn is_in_word(text: [u8], at: Size) -> Bool {
   }
 }
 
+// Whether the text can be cut at `at` without cutting a character in two.
+pub fn is_between_characters(text: [u8], at: Size) -> Bool {
+  at >= text.size or character_over(text, at).0 == at
+}
+
 // Returns the character that the byte at `at` is part of, and where it starts. A byte that isn't
 // valid UTF-8 is read as Latin-1, which suits the files of older word processors.
 fn character_over(text: [u8], at: Size) -> (Int, Char) {

@@ -60,6 +60,25 @@ pub fn Vocabulary.spelling(self, rank: Size) -> [u8] {
   @spellings[@starts[rank]..@starts[rank + 1]]
 }
 
+// Returns the rank of each token, or none if any of them isn't in the vocabulary.
+pub fn Vocabulary.ranks_of(self, wanted: [List<u8>]) -> List<Size>? {
+  var found = Map<List<u8>, Size?>(), first_bytes = [false; 256]
+  for token in wanted {
+    found[token] = none
+    first_bytes[token[0]] = true
+  }
+
+  for rank in 0..@size() {
+    if first_bytes[@spellings[@starts[rank]]] {
+      if edit found.get(@spelling(rank)) is some(slot) { slot = rank }
+    }
+  }
+
+  var ranks = List<Size>()
+  for token in wanted { ranks.push(try found[token]) }
+  ranks
+}
+
 // Writes a token at `out[at..]`, and returns where it ends. It may also write junk after that.
 pub inline fn Vocabulary.copy_to(self, rank: Size, edit out: List<u8>, at: Size) -> Size {
   (start, end) = (@starts[rank], @starts[rank + 1])
