@@ -8,6 +8,7 @@
 //               its name, in UTF-8, after a varint of its size
 //               a varint of the size of its text
 //               its coded text, after a varint of its size
+//               for each whole block of 1,024 coded bytes, a varint of how many lines end there
 //   4 bytes   the CRC-32C of all the above, lowest byte first
 import crc
 import cursor
@@ -51,12 +52,16 @@ pub fn Packer.finish(self) -> List<u8> {
   encoder = coding.Encoder(split, ranked_ids)
 
   var out = concat([signature, [u8(version), u8(split - 1)]])
-  Vocabulary.of(ranked_ids.map(id => spellings[id][..])).write(edit out)
+  words = Vocabulary.of(ranked_ids.map(id => spellings[id][..]))
+  words.write(edit out)
   leb128.put(edit out, u64(@drafts.size))
   for draft in @drafts {
     cursor.put_length_prefixed(edit out, draft.name)
     leb128.put(edit out, u64(draft.text_size))
-    cursor.put_length_prefixed(edit out, encoder.encode(draft.ids))
+    coded = encoder.encode(draft.ids)
+    cursor.put_length_prefixed(edit out, coded)
+    marks = coding.line_marks(split, words, coded) catch _ { panic("the codes were just made") }
+    for i in 1..marks.size { leb128.put(edit out, u64(marks[i] - marks[i - 1])) }
   }
 
   out.put_le32(crc.crc32c(0, out))
@@ -65,7 +70,7 @@ pub fn Packer.finish(self) -> List<u8> {
 
 // An archive that's been opened. Its coded texts are still the bytes that it was read from.
 pub data Archive { size: Size, split: Split, vocabulary: Vocabulary, newsletters: List<Newsletter> }
-pub data Newsletter { name: Name, text_size: Size, coded: [u8] }
+pub data Newsletter { name: Name, text_size: Size, coded: [u8], line_marks: List<Size> }
 
 pub fn open(bytes: [u8]) -> Archive {
   if not bytes.starts_with(signature) { fail Problem.not_an_archive }
@@ -82,15 +87,25 @@ fn parse(contents: [u8], size: Size) -> Archive {
   if split == 256 and words.size() > 256 { fail Problem.damaged }
 
   var newsletters = List<Newsletter>()
-  for _ in 0..input.varint_size() {
-    path = input.length_prefixed().utf8() else fail Problem.damaged
-    name = Name.of(path) else fail Problem.damaged
-    text_size = input.varint_size()
-    newsletters.push(Newsletter { name, text_size, coded: input.length_prefixed() })
-  }
+  for _ in 0..input.varint_size() { newsletters.push(parse_newsletter(edit input)) }
 
   if not input.is_at_end() { fail Problem.damaged }
   Archive { size, split, vocabulary: words, newsletters }
+}
+
+fn parse_newsletter(edit input: cursor.Cursor) -> Newsletter {
+  path = input.length_prefixed().utf8() else fail Problem.damaged
+  name = Name.of(path) else fail Problem.damaged
+  text_size = input.varint_size()
+  coded = input.length_prefixed()
+  var line_marks: List<Size> = [0]
+  for block in 0..coded.size / coding.block_size {
+    newlines = line_marks[block] + input.varint_size()
+    if newlines > text_size { fail Problem.damaged }
+    line_marks.push(newlines)
+  }
+
+  Newsletter { name, text_size, coded, line_marks }
 }
 
 pub fn Archive.text_of(self, newsletter: Newsletter) -> List<u8> {

@@ -3,7 +3,8 @@
 import ./dense { Split }
 import ./vocabulary { Vocabulary }
 
-const batch_size = 2048
+// Coded text is decoded in blocks of this many bytes, and an archive counts the lines of each.
+pub const block_size = 1024
 
 // The coded text has a code that's cut short, or that no token has.
 pub type BadCode {}
@@ -50,9 +51,9 @@ pub fn Encoder.encode(self, ids: [u32]) -> List<u8> {
 // Returns the text that the codes stand for, with the spaces between its words put back.
 pub fn decode(split: Split, vocabulary: Vocabulary, coded: [u8]) -> List<u8> {
   var out = List.filled(3 * coded.size + 1, u8(0)), at: Size = 0, after_word = false
-  var ranks = [0; batch_size], number = 0
-  for batch in coded.chunks(batch_size) {
-    count = decode_ranks(split, vocabulary.size(), batch, edit number, edit ranks)
+  var ranks = [0; block_size], number = 0
+  for block in coded.chunks(block_size) {
+    count = decode_ranks(split, vocabulary.size(), block, edit number, edit ranks)
     for rank in ranks[..count] {
       if rank >= vocabulary.size() { fail BadCode {} }
       is_word = vocabulary.is_word[rank]
@@ -67,17 +68,29 @@ pub fn decode(split: Split, vocabulary: Vocabulary, coded: [u8]) -> List<u8> {
   out
 }
 
-// Stores the rank of each code that ends in the batch, and returns how many there are. `number`
-// carries the continuers of an unfinished code from one batch to the next.
+// Returns the number of newlines before the start of each block. A code belongs to the block that
+// its last byte is in.
+pub fn line_marks(split: Split, vocabulary: Vocabulary, coded: [u8]) -> List<Size> {
+  var marks: List<Size> = [0], ranks = [0; block_size], number = 0
+  for block in coded[..coded.size - coded.size % block_size].chunks(block_size) {
+    count = decode_ranks(split, vocabulary.size(), block, edit number, edit ranks)
+    marks.push(marks[marks.size - 1] + ranks[..count].sum(rank => vocabulary.newlines[rank]))
+  }
+
+  marks
+}
+
+// Stores the rank of each code that ends in the block, and returns how many there are. `number`
+// carries the continuers of an unfinished code from one block to the next.
 inline fn decode_ranks(
   split: Split,
   limit: Size,
-  batch: [u8],
+  block: [u8],
   edit number: Int,
   edit ranks: [Int],
 ) -> Size {
   var count: Size = 0
-  for byte in batch {
+  for byte in block {
     is_stopper = byte < split
     ranks[count] = number * split + byte
     count += Int(is_stopper)

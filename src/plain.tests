@@ -42,6 +42,11 @@ pub fn matches(text: [u8], phrase: [u8]) -> List<Int> {
     .filter(at => text[at..].starts_with(phrase) and cuts.has(at) and cuts.has(at + phrase.size))
 }
 
+// Each line without its newline. The last needn't have one.
+pub fn lines(text: [u8]) -> List<List<u8>> {
+  text.split_inclusive('\n').map(line => (line.strip_suffix("\n") else line).list())
+}
+
 // Generated text is made of these few pieces, so that words and phrases often repeat. The lone
 // bytes aren't valid UTF-8, but can join up into a letter or a dash.
 pub type Piece =

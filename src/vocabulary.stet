@@ -23,6 +23,7 @@ pub type Vocabulary {
   starts: List<Size> = [0],
   // This is stored, so that a later version of Unicode can't change where spaces are restored.
   pub readonly is_word: List<Bool> = [],
+  pub readonly newlines: List<Size> = [],
 }
 
 // The stored bytes can't be a vocabulary.
@@ -52,6 +53,7 @@ fn Vocabulary.push(edit self, shared: Size, added: [u8], is_word: Bool) {
   @spellings[start + shared..start + shared + added.size].copy_from(added)
   @starts.push(start + shared + added.size)
   @is_word.push(is_word)
+  @newlines.push(if is_word { 0 } else { @spelling(@size() - 1).count(byte => byte == '\n') })
 }
 
 pub fn Vocabulary.size(self) -> Size { @is_word.size }
