@@ -5,21 +5,31 @@ import io
 import system
 import ./archive { Archive }
 import ./names { Name }
+import ./phrases { Phrase }
+import ./search
 import ./summary
 
+// These are the codes that grep uses.
+const not_found_code = 1
 const failure_code = 2
 
 // Packs newsletters into one small archive, and searches them without unpacking it.
 type Command =
-  | pack(files: Files, Pack)             // pack text files into an archive
-  | unpack(archive: cli.File, Unpack)    // restore every newsletter to a folder
+  | pack(files: Files, Pack)  // pack text files into an archive
+  | search(archive: cli.File, phrase: Text, Search)  // print the lines that have a phrase
+  | unpack(archive: cli.File, Unpack)  // restore every newsletter to a folder
   | show(archive: cli.File, name: Text)  // print one newsletter
-  | info(archive: cli.File)              // list the newsletters, and say how they're coded
+  | info(archive: cli.File)  // list the newsletters, and say how they're coded
 
 type Files = List<cli.File> where it.size > 0
 
 data Pack {
   out: cli.File,  // the archive to write
+}
+
+data Search {
+  context: Size = 0,  // also print this many lines on each side
+  count: Bool,        // only print how many matches there are
 }
 
 data Unpack {
@@ -28,6 +38,7 @@ data Unpack {
 
 Command is cli.Cli
 Pack is cli.Cli { out as "-o --out ARCHIVE" }
+Search is cli.Cli { context as "-C --context LINES", count as "-c --count" }
 Unpack is cli.Cli { into as "--into FOLDER" }
 
 // The command can't be done, for the reason that the message gives.
@@ -61,6 +72,24 @@ fn check_replaceable(out: Path, inputs: [cli.File]) {
   if inputs.any(input => io.is_same_file(input.path(), out)) {
     fail Refusal { message: "the output is also one of the files to pack" }
   }
+}
+
+// Returns whether there was a match.
+fn print_matches(opened: Archive, text: Str, options: Search) -> Bool {
+  phrase = Phrase.parse(system.raw_name_bytes(text))
+    else fail Refusal { message: "the phrase needs at least one letter or digit" }
+  var is_found = false
+  io.with_stdout(add => {
+    if options.count {
+      count = search.count(opened, phrase)
+      add("{count}\n")
+      is_found = count > 0
+    } else {
+      is_found = search.report(opened, phrase, options.context, add)
+    }
+  })
+
+  is_found
 }
 
 fn unpack(opened: Archive, into: Path) {
@@ -98,7 +127,7 @@ fn show(opened: Archive, name: Str) {
   io.with_stdout(add => add(text))
 }
 
-fn with_archive<E>(file: cli.File, use: fn(Archive) fails E) {
+fn with_archive<T: Owned, E>(file: cli.File, use: fn(Archive) -> T fails E) -> T {
   bytes = io.read(file.path())
   use(archive.open(bytes))
 }
@@ -106,6 +135,10 @@ fn with_archive<E>(file: cli.File, use: fn(Archive) fails E) {
 fn run(command: Command) -> u8 {
   match command {
     :pack(files, options) => pack(files, options.out.path())
+    :search(file, phrase, options) => {
+      is_found = with_archive(file, opened => print_matches(opened, phrase, options))
+      if not is_found { return not_found_code }
+    }
     :unpack(file, options) => with_archive(file, opened => unpack(opened, options.into.path()))
     :show(file, name) => with_archive(file, opened => show(opened, name))
     :info(file) => with_archive(file, opened => io.with_stdout(add => add(summary.of(opened))))

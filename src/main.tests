@@ -75,6 +75,32 @@ test "a damaged archive is refused before anything is unpacked" with scenarios {
   })
 }
 
+test "search prints the lines that have the phrase, or counts its matches" with scenarios {
+  with_archive_of_two(() => {
+    expect run_command("search news.pack 'old mill'") == CommandResult {
+      stdout: "1947/may.txt:3:The old mill is for sale.\njune.txt:2:Nobody bought the old mill\n",
+    }
+
+    expect run_command("search news.pack -C 1 froze") == CommandResult {
+      stdout: "june.txt:1:The millpond froze.\r\njune.txt-2-Nobody bought the old mill\n",
+    }
+
+    expect run_command("search news.pack --count mill") == CommandResult { stdout: "2\n" }
+  })
+}
+
+test "search exits with 1 if it finds nothing, and with 2 if it can't look" with scenarios {
+  with_archive_of_two(() => {
+    expect run_command("search news.pack pond") == CommandResult { exit_code: 1 }
+    expect run_command("search news.pack -c 'mill old'")
+      == CommandResult { exit_code: 1, stdout: "0\n" }
+    expect run_command("search news.pack '...'")
+      == refused("the phrase needs at least one letter or digit")
+    expect run_command("search gone.pack mill") == refused("gone.pack: no such file or folder")
+    expect run_command("search news.pack --context=-1 mill").exit_code == 2
+  })
+}
+
 test "show prints one newsletter" with scenarios {
   with_archive_of_two(() => {
     expect run_command("show news.pack june.txt") == CommandResult { stdout: june }
@@ -107,6 +133,7 @@ test "whatever fails, the archive is the old one or the new one" with scenarios 
 table Concurrent | arguments: Str {
   pack_may       | "pack 1947/may.txt -o news.pack"
   pack_june      | "pack june.txt -o news.pack"
+  search         | "search news.pack mill"
   unpack         | "unpack news.pack --into out"
 }
 
