@@ -80,6 +80,25 @@ pub fn line_marks(split: Split, vocabulary: Vocabulary, coded: [u8]) -> List<Siz
   marks
 }
 
+// Passes over whole codes, and stops before the one that would bring the count of newlines to
+// `limit`. Returns how many bytes and how many newlines it passed.
+pub fn skip(split: Split, vocabulary: Vocabulary, coded: [u8], limit: Int) -> (Size, Int) {
+  newlines = vocabulary.newlines[..]
+  var passed = 0, number = 0
+  for at, byte in coded {
+    stopper_mask = -Int(byte < split)
+    rank = (number * split + byte) & stopper_mask
+    number = after_byte(split, number, byte)
+    if rank >= newlines.size or number > newlines.size { fail BadCode {} }
+    total = passed + (newlines[rank] & stopper_mask)
+    if total >= limit { return (dense.code_start(split, coded, at), passed) }
+    passed = total
+  }
+
+  if number > 0 { fail BadCode {} }
+  (coded.size, passed)
+}
+
 // Stores the rank of each code that ends in the block, and returns how many there are. `number`
 // carries the continuers of an unfinished code from one block to the next.
 inline fn decode_ranks(
@@ -91,12 +110,16 @@ inline fn decode_ranks(
 ) -> Size {
   var count: Size = 0
   for byte in block {
-    is_stopper = byte < split
     ranks[count] = number * split + byte
-    count += Int(is_stopper)
-    number = (number * (256 - split) + (byte - split) + 1) & (Int(is_stopper) - 1)
+    count += Int(byte < split)
+    number = after_byte(split, number, byte)
     if number > limit { fail BadCode {} }
   }
 
   count
+}
+
+// Adds a continuer to the number that those before it stand for. A stopper resets it to 0.
+inline fn after_byte(split: Split, number: Int, byte: u8) -> Int {
+  (number * (256 - split) + (byte - split) + 1) & (Int(byte < split) - 1)
 }

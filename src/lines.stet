@@ -23,11 +23,7 @@ pub fn Reader.skip_to_code(edit self, target: Size) -> Int {
   require @rest.is_empty(), @at <= target <= @newsletter.coded.size
 
   @jump_to_block(target / block_size)
-  while @at < target {
-    rank = @next_rank()
-    @line += @packed.vocabulary.newlines[rank]
-  }
-
+  @skip_codes(target, Int.max_value())
   @line
 }
 
@@ -36,22 +32,31 @@ pub fn Reader.read_line(edit self, number: Size, edit out: List<u8>) -> Bool {
   @skip_to_line(number)
   if @rest.is_empty() and @is_past_last_code() { return false }
 
-  var after_word = false
-  loop {
-    (before, after) = @rest.cut('\n')
-    out.extend(before)
-    @rest = after else []
-    if after is not none or @is_past_last_code() { break }
-
-    rank = @next_rank()
-    is_word = @packed.vocabulary.is_word[rank]
-    if is_word and after_word { out.push(' ') }
-    @rest = @packed.vocabulary.spelling(rank)
-    after_word = is_word
+  if not @rest.has('\n') {
+    out.extend(@rest)
+    @rest = @read_until_break(edit out)
   }
 
+  (before, after) = @rest.cut('\n')
+  out.extend(before)
+  @rest = after else []
   @line += 1
   true
+}
+
+// Appends tokens to `out` until one has a newline, and returns that one, or nothing at the end.
+fn Reader.read_until_break(edit self, edit out: List<u8>) -> [u8] {
+  words = @packed.vocabulary
+  var after_word = false
+  while not @is_past_last_code() {
+    rank = @next_rank()
+    if words.newlines[rank] > 0 { return words.spelling(rank) }
+    if words.is_word[rank] and after_word { out.push(' ') }
+    out.extend(words.spelling(rank))
+    after_word = words.is_word[rank]
+  }
+
+  []
 }
 
 fn Reader.skip_to_line(edit self, target: Size) {
@@ -66,16 +71,23 @@ fn Reader.skip_to_line(edit self, target: Size) {
       @line += 1
     } else {
       @rest = []
+      @skip_codes(@newsletter.coded.size, target - @line)
       if @is_past_last_code() { return }
       rank = @next_rank()
-      newlines = @packed.vocabulary.newlines[rank]
-      if @line + newlines < target {
-        @line += newlines
-      } else {
-        @rest = @packed.vocabulary.spelling(rank)
-      }
+      @rest = @packed.vocabulary.spelling(rank)
     }
   }
+}
+
+// Moves on to `end`, or to the code that has the `limit`th newline from here if that comes first.
+fn Reader.skip_codes(edit self, end: Size, limit: Int) {
+  codes = @newsletter.coded[@at..end]
+  (size, newlines) = coding.skip(@packed.split, @packed.vocabulary, codes, limit) catch _ {
+    fail archive.Problem.damaged
+  }
+
+  @at += size
+  @line += newlines
 }
 
 // Stays where it is if it has already reached that block.
