@@ -1,0 +1,41 @@
+#!/bin/sh
+# Packs eighty years of monthly newsletters, about 25 MB, and compares searches with grep's.
+set -eu
+export LC_ALL=C
+
+# A few of the made-up words are very common, and most are rare, as in real text.
+awk 'BEGIN {
+  srand(1947)
+  split("ba che di fo gu ha ki le mo nu pa re si to wen y", syllables, " ")
+  for (n = 1; n <= 60000; n++) {
+    for (left = n; left > 0; left = int(left / 16)) words[n] = words[n] syllables[left % 16 + 1]
+  }
+  for (year = 1947; year < 2027; year++) for (month = 1; month <= 12; month++) {
+    file = sprintf("%d-%02d.txt", year, month)
+    for (i = 0; i < 4000; i++) {
+      r = rand()
+      gap = r < 0.78 ? " " : r < 0.84 ? ", " : r < 0.89 ? ". " : r < 0.99 ? "\n" : ".\n\n"
+      printf "%s%s", words[int(60000 ^ rand())], gap > file
+    }
+    close(file)
+  }
+}'
+
+"$PROGRAM" pack ./*.txt -o news.pack
+text_size=$(cat ./*.txt | wc -c)
+[ $((3 * $(wc -c < news.pack))) -lt "$text_size" ] || { echo "it packed badly"; exit 1; }
+
+"$PROGRAM" unpack news.pack --into restored
+for file in *.txt; do cmp "$file" "restored/$file"; done
+
+for phrase in che y chedi bachefo "che di" "di, che" "fo che che"; do
+  grep -HnwF -- "$phrase" *.txt > expected
+  "$PROGRAM" search news.pack "$phrase" > found
+  cmp expected found
+
+  grep -HnwF -C 2 -- "$phrase" *.txt > expected
+  "$PROGRAM" search news.pack -C 2 "$phrase" > found
+  cmp expected found
+done
+
+[ "$("$PROGRAM" search news.pack --count chedi)" -eq "$(grep -owF chedi ./*.txt | wc -l)" ]
