@@ -1,6 +1,6 @@
 // An archive holds any number of newsletters, which share one vocabulary and one split.
 //
-//   8 bytes   "NEWSPACK"
+//   9 bytes   "NEWSPACK" and a zero, so that no typed text is taken for an archive
 //   1 byte    the format's version, 1
 //   1 byte    the number of stoppers, less one
 //   ...       the vocabulary (see vocabulary.stet)
@@ -20,7 +20,7 @@ import ./splits
 import ./tally { Tally }
 import ./vocabulary { Vocabulary }
 
-pub const signature = "NEWSPACK"
+pub const signature = "NEWSPACK\u{0}"
 const version = 1
 
 pub table Problem | message: Str {

@@ -11,7 +11,7 @@ fn sample() -> List<u8> { packed(["the mill, the pond".bytes.list()]) }
 test "the format, worked by hand" {
   words = concat(["\u{4}", [u8(0x83)], "the\u{2}, ", [u8(0x84)], "mill", [u8(0x84)], "pond"])
   newsletters: List<u8> = [1, 1, '0', 18, 5, 0, 2, 1, 0, 3]
-  expect sample() == resealed(concat(["NEWSPACK\u{1}\u{3}", words, newsletters, "CRC."]))
+  expect sample() == resealed(concat(["NEWSPACK\u{0}\u{1}\u{3}", words, newsletters, "CRC."]))
 }
 
 test "any bytes come back exactly" (texts: List<List<u8>>) {
@@ -87,7 +87,7 @@ fn forged(at: Size, byte: u8) -> List<u8> {
 test "a forged archive is refused if it makes no sense" {
   name = sample().size - 12
   expect sample()[name] == '0'
-  expect problem_with(forged(8, 2)) == :unknown_version
+  expect problem_with(forged(9, 2)) == :unknown_version
   expect problem_with(forged(name, '/')) == :damaged     // Its name leads to the root.
   expect problem_with(forged(name + 1, 17)) == :damaged  // Its text has the wrong size.
   expect problem_with(forged(name + 2, 4)) == :damaged   // A byte is left over.

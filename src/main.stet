@@ -62,15 +62,15 @@ fn name_for(file: cli.File) -> Name {
 
 // A slip such as `pack -o *.txt` mustn't cost a newsletter, so only an archive is ever replaced.
 fn check_replaceable(out: Path, inputs: [cli.File]) {
+  if inputs.any(input => io.is_same_file(input.path(), out)) {
+    fail Refusal { message: "the output is also one of the files to pack" }
+  }
+
   stat = io.stat(out) else return
   if stat.kind is not :file or stat.size == 0 { return }
   start = io.open(out).read_exact(0, archive.signature.size)
   if start != archive.signature.bytes.list() {
     fail Refusal { message: "the output already exists and isn't an archive, so it was left alone" }
-  }
-
-  if inputs.any(input => io.is_same_file(input.path(), out)) {
-    fail Refusal { message: "the output is also one of the files to pack" }
   }
 }
 

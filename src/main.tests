@@ -51,6 +51,17 @@ test "packing replaces an archive, but not a newsletter or an input" with scenar
   })
 }
 
+test "packing doesn't replace a text that starts like an archive, or an empty input"
+    with scenarios {
+  with_archive_of_two(() => {
+    write_file("notice.txt", "NEWSPACK IS HERE")
+    write_file("empty.txt", "")
+    expect run_command("pack june.txt -o notice.txt").exit_code == 2
+    expect run_command("pack empty.txt -o empty.txt").exit_code == 2
+    expect read_file("notice.txt") == "NEWSPACK IS HERE" and read_file("empty.txt") == ""
+  })
+}
+
 test "files that can't be packed are refused, and no archive is written" with scenarios {
   with_archive_of_two(() => {
     expect run_command("pack june.txt ./june.txt -o new")
@@ -119,7 +130,7 @@ test "info lists the newsletters, and says how they're coded" with scenarios {
 
       vocabulary: 26 words and separators
       split:      26 byte values end a code, and 230 continue one
-      archive:    182 bytes
+      archive:    183 bytes
 
       """
     expect run_command("info news.pack") == CommandResult { stdout: expected }
