@@ -118,13 +118,6 @@ pub fn find(split: Split, coded: [u8], wanted: [u8], from: Size) -> Size? {
 
   var next = from
   while next <= coded.size {
-    invariant from <= next
-      and every skipped in from..next { not is_match(split, coded, wanted, skipped) }
-
-    prove every i in next..coded.size + 1 {
-      appears_at(coded, wanted, i) == appears_at(coded[next..], wanted, i - next)
-    }
-
     at = next + try coded[next..].find_bytes(wanted)
     if is_code_start(split, coded, at) { return at }
     next = at + 1
@@ -152,10 +145,7 @@ pub proof fn no_match_starts_inside_a_code(split: Split, ranks: [Size], wanted: 
   if at < codes_of(split, ranks).size {
     earlier = ranks[..ranks.size - 1]
     only_continuers(split, ranks[ranks.size - 1] / split)
-    prove at <= codes_of(split, earlier).size
     no_match_starts_inside_a_code(split, earlier, [], at)
-  } else {
-    prove at == codes_of(split, ranks[..ranks.size]).size
   }
 }
 

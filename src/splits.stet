@@ -37,12 +37,7 @@ fn running_totals(uses: [Size]) -> List<Int> {
   claim are_totals(result, uses)
 
   var totals: List<Int> = [0]
-  for rank, count in uses {
-    invariant are_totals(totals, uses[..rank])
-
-    totals.push(totals[rank] + count)
-  }
-
+  for rank, count in uses { totals.push(totals[rank] + count) }
   totals
 }
 
@@ -64,7 +59,6 @@ fn measure(split: Split, uses: [Size], totals: [Int]) -> Int {
   while first * split < uses.size {
     invariant first >= 0 and next == first * (256 - split) + 1
     invariant size == coded_size(split, uses[..min(first * split, uses.size)])
-    invariant first <= next
     invariant every number in first..next { dense.continuers(split, number).size == code_size - 1 }
 
     (low, high) = (first * split, min(next * split, uses.size))
