@@ -1,5 +1,4 @@
 // Numbers the distinct tokens of some texts, in the order that they're first seen.
-import hint
 import ./tokens
 
 const max_short_size = 15
@@ -42,7 +41,6 @@ fn Tally.id_of_long(edit self, token: [u8]) -> u32 {
 }
 
 fn Tally.add_short(edit self, key: Key, token: [u8]) -> u32 {
-  hint.no_inline()
   if 2 * @spellings.size >= @slots.size {
     for slot in replace(edit @slots, List.filled(2 * @slots.size, Slot {})) {
       if slot.key.high != 0 { @slots[find_slot(@slots, slot.key)] = slot }
