@@ -93,3 +93,9 @@ test "a forged archive is refused if it makes no sense" {
   expect problem_with(forged(name + 2, 4)) == :damaged   // A byte is left over.
   expect problem_with(forged(name + 7, 4)) == :damaged   // Its last code has no stopper.
 }
+
+test "an archive can't have more tokens than its split has codes" {
+  var bytes = packed([many_words(300)])
+  bytes[signature.size + 1] = 255
+  expect open(resealed(bytes)) fails :damaged
+}

@@ -100,23 +100,29 @@ fn unpack(opened: Archive, into: Path) {
     io.Folder.lock,
     io.Folder.make_folders,
     io.Folder.save_new,
+    io.Folder.sync,
   ]
 
   folder = io.Folder.open_or_create(into)
   _lock = folder.lock()  // Two runs would otherwise find each other's half-saved files in the way.
   for newsletter in opened.newsletters {
-    text = opened.text_of(newsletter)
-    if newsletter.name.cut_last('/') is (parent, some(_)) { folder.make_folders(parent) }
+    restore(folder, newsletter.name, opened.text_of(newsletter))
+  }
+}
 
-    // A file that already has this text is accepted, so that an interrupted run can be repeated.
-    folder.save_new(newsletter.name, text) catch e {
-      if e.reason is not :exists { fail e }
-      if folder.read(newsletter.name) != text {
-        fail Refusal {
-          message: "{folder.name_of(newsletter.name)} has other text, so it was left alone",
-        }
-      }
+// A file that already has this text is accepted, so that an interrupted run can be repeated.
+fn restore(folder: io.Folder, name: Name, text: [u8]) {
+  parent = name[..name.find_last('/') else 0]
+  if parent != "" { folder.make_folders(parent) }
+  folder.save_new(name, text) catch e {
+    if e.reason is not :exists { fail e }
+    if folder.read(name) != text {
+      fail Refusal { message: "{folder.name_of(name)} has other text, so it was left alone" }
     }
+
+    // The run that saved it may have failed before it was safely on the disk.
+    folder.sync(name)
+    folder.sync(parent)
   }
 }
 

@@ -141,6 +141,13 @@ test "whatever fails, the archive is the old one or the new one" with scenarios 
   with_archive_of_two(() => check_all_or_nothing("pack june.txt -o news.pack"))
 }
 
+test "whatever fails, a newsletter is unpacked whole or not at all" with scenarios {
+  with_archive_of_two(() => {
+    expect run_command("pack june.txt -o one.pack") == CommandResult {}
+    check_all_or_nothing("unpack one.pack --into out")
+  })
+}
+
 table Concurrent | arguments: Str {
   pack_may       | "pack 1947/may.txt -o news.pack"
   pack_june      | "pack june.txt -o news.pack"
