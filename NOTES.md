@@ -11,3 +11,15 @@
 4. No other split of the byte values would make my coded text shorter.
 5. A damaged archive is refused. It never gives me wrong text, or crashes the program.
 6. Packing and unpacking never overwrite one of my newsletters, and unpacking never writes outside the folder that I name.
+
+## Other rules
+- A phrase needs at least one letter or digit. It may start or end with punctuation, which then has to be there too, so "Mr." is found in both "Mr. Smith" and "Mr.Smith".
+- A phrase may have a line break in it, and then every line that its match touches is printed.
+- A line is printed once however many matches it has. `--count` counts each match, even ones that overlap.
+- A line ends at LF. A CR before that is kept and printed.
+- Text is read as UTF-8, and any byte that isn't valid there as Latin-1. Nothing is converted, so an "é" in a phrase finds only an "é" in the same encoding.
+- The coded text that the split makes shortest is the codes alone, without the vocabulary or the line counts. If several splits tie, the one with the fewest ending values is chosen.
+- A newsletter's name is its path as typed, without a leading "/", any "." part, or anything up to its last "..". `pack` refuses files whose names would clash, and doesn't look inside folders.
+- Only names and text are kept, and not dates or permissions.
+- `pack` replaces its output only if that's an archive or an empty file, and isn't one of its inputs.
+- `unpack` accepts a file that's already there with the same text. It stops at one with other text, or at a link, and keeps what it has restored so far.
