@@ -1,13 +1,14 @@
-// newspack packs newsletters into one small archive, and searches them there. This is the only
-// module that reads or writes files.
+// newspack packs newsletters into one small archive, and searches them there.
 import cli
 import io
 import system
 import ./archive { Archive }
 import ./names { Name }
 import ./phrases { Phrase }
+import ./refusals { Refusal }
 import ./search
 import ./summary
+import ./unpacking
 
 // These are the codes that grep uses.
 const not_found_code = 1
@@ -40,9 +41,6 @@ Command is cli.Cli
 Pack is cli.Cli { out as "-o --out ARCHIVE" }
 Search is cli.Cli { context as "-C --context LINES", count as "-c --count" }
 Unpack is cli.Cli { into as "--into FOLDER" }
-
-// The command can't be done, for the reason that the message gives.
-type Refusal { message: Text }
 
 fn pack(files: [cli.File], out: Path) {
   stored_names = files.map(file => name_for(file))
@@ -92,40 +90,6 @@ fn print_matches(opened: Archive, text: Str, options: Search) -> Bool {
   is_found
 }
 
-fn unpack(opened: Archive, into: Path) {
-  // None of these can replace a file, or leave the folder.
-  claim never uses files except [
-    files.read,
-    io.Folder.open_or_create,
-    io.Folder.lock,
-    io.Folder.make_folders,
-    io.Folder.save_new,
-    io.Folder.sync,
-  ]
-
-  folder = io.Folder.open_or_create(into)
-  _lock = folder.lock()  // Two runs would otherwise find each other's half-saved files in the way.
-  for newsletter in opened.newsletters {
-    restore(folder, newsletter.name, opened.text_of(newsletter))
-  }
-}
-
-// A file that already has this text is accepted, so that an interrupted run can be repeated.
-fn restore(folder: io.Folder, name: Name, text: [u8]) {
-  parent = name[..name.find_last('/') else 0]
-  if parent != "" { folder.make_folders(parent) }
-  folder.save_new(name, text) catch e {
-    if e.reason is not :exists { fail e }
-    if folder.read(name) != text {
-      fail Refusal { message: "{folder.name_of(name)} has other text, so it was left alone" }
-    }
-
-    // The run that saved it may have failed before it was safely on the disk.
-    folder.sync(name)
-    folder.sync(parent)
-  }
-}
-
 fn show(opened: Archive, name: Str) {
   newsletter = opened.newsletters.first_where(each_one => each_one.name == name)
     else fail Refusal { message: "the archive has no newsletter named {name}" }
@@ -145,7 +109,8 @@ fn run(command: Command) -> u8 {
       is_found = with_archive(file, opened => print_matches(opened, phrase, options))
       if not is_found { return not_found_code }
     }
-    :unpack(file, options) => with_archive(file, opened => unpack(opened, options.into.path()))
+    :unpack(file, options) =>
+      with_archive(file, opened => unpacking.unpack(opened, options.into.path()))
     :show(file, name) => with_archive(file, opened => show(opened, name))
     :info(file) => with_archive(file, opened => io.with_stdout(add => add(summary.of(opened))))
   }

@@ -37,6 +37,19 @@ test "unpacking doesn't overwrite a newsletter" with scenarios {
   })
 }
 
+test "unpacking stops at a file with other text, and keeps those before it" with scenarios {
+  files = List.filled_by(100, n => ("{n / 30}/{n}.txt", "issue {n}"))
+  scenarios.run(main, autostart: false, () => {
+    for (name, text) in files { write_file(name, text) }
+    expect run_command("pack {files.map(file => file.0).join(" ")} -o all.pack") == CommandResult {}
+    write_file("out/3/95.txt", "corrected")
+    expect run_command("unpack all.pack --into out")
+      == refused("out/3/95.txt has other text, so it was left alone")
+    for (name, text) in files[..95] { expect read_file("out/{name}") == text }
+    expect read_file("out/3/95.txt") == "corrected" and read_file("out/3/96.txt") is none
+  })
+}
+
 test "packing replaces an archive, but not a newsletter or an input" with scenarios {
   with_archive_of_two(() => {
     expect run_command("pack -o june.txt 1947/may.txt")

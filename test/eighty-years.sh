@@ -28,6 +28,10 @@ text_size=$(cat ./*.txt | wc -c)
 "$PROGRAM" unpack news.pack --into restored
 for file in *.txt; do cmp "$file" "restored/$file"; done
 
+# It also manages where it can keep only a few files open.
+(ulimit -n 100 && "$PROGRAM" unpack news.pack --into restored-slowly)
+diff -r restored restored-slowly
+
 for phrase in che y chedi bachefo "che di" "di, che" "fo che che"; do
   grep -HnwF -- "$phrase" *.txt > expected
   "$PROGRAM" search news.pack "$phrase" > found

@@ -1,0 +1,108 @@
+// Restores an archive's newsletters to a folder.
+import cores
+import file_changes
+import io
+import ./archive { Archive, Newsletter }
+import ./names { Name }
+import ./refusals { Refusal }
+
+// Each writer keeps up to 200 files open, and a program is often allowed only 1,024.
+const max_writers = 4
+
+// With fewer files than this each, more writers would only add syncs.
+const min_files_per_writer = 40
+
+pub fn unpack(opened: Archive, into: Path) {
+  // None of these can replace a file, or leave the folder.
+  claim never uses files except [
+    files.read,
+    io.Folder.open_or_create,
+    io.Folder.lock,
+    io.Folder.make_folders,
+    io.Folder.save_new,
+    io.Folder.sync,
+    io.Folder.sync_all,
+    file_changes.save_many,
+    file_changes.SaveBatch.stage,
+  ]
+  claim before file_changes.SaveBatch.stage(_, _, _, options, _) { options.overwrite is :nothing }
+
+  folder = io.Folder.open_or_create(into)
+  _lock = folder.lock()  // Two runs would otherwise find each other's half-saved files in the way.
+
+  // From the first name that's taken on, they go one at a time, so as to stop at the right one.
+  all = opened.newsletters[..]
+  var saved = all.find_where(newsletter => not is_free(folder, newsletter.name)) else all.size
+  _ = save_together(opened, all[..saved], folder) catch e {
+    if e is not io.Error { reason: :exists | :too_many, .. } { fail e }
+    saved = 0
+  }
+
+  for newsletter in all[saved..] { restore(folder, newsletter.name, opened.text_of(newsletter)) }
+}
+
+// If the name can't be looked up, saving to it will say why.
+fn is_free(folder: io.Folder, name: Name) -> Bool {
+  (folder.stat(name) catch _ { return false }) is none
+}
+
+// Saves new files in batches that share their syncs.
+fn save_together(opened: Archive, newsletters: [Newsletter], folder: io.Folder) {
+  var folders = Set.of([Text("")])
+  for newsletter in newsletters {
+    parent = parent_of(newsletter.name)
+    if not folders.has(parent) {
+      folder.make_folders(parent, durable: false)
+      for slash in newsletter.name.bytes.find_all_bytes("/") {
+        folders.add(newsletter.name[..slash])
+      }
+    }
+  }
+
+  folder.sync_all(folders.keys())
+  share = max(newsletters.size.ceil_div(max_writers), min_files_per_writer)
+  _ = cores.map(newsletters.chunks(share).list(), part => save_batch(opened, part, folder))
+}
+
+fn save_batch(opened: Archive, newsletters: [Newsletter], folder: io.Folder) {
+  file_changes.save_many((edit batch) => {
+    for siblings in newsletters.chunks_by(newsletter => parent_of(newsletter.name)) {
+      match parent_of(siblings[0].name) {
+        "" => stage(opened, siblings, folder, edit batch)
+        parent => stage(opened, siblings, folder.subfolder(parent), edit batch)
+      }
+    }
+  })
+}
+
+fn stage(
+  opened: Archive,
+  siblings: [Newsletter],
+  parent: io.Folder,
+  edit batch: file_changes.SaveBatch,
+) {
+  options = file_changes.SaveOptions { mode: 0o666, overwrite: :nothing }
+  for newsletter in siblings {
+    text = opened.text_of(newsletter)
+    name = newsletter.name.cut_last('/').1 else newsletter.name
+    batch.stage(parent, name, options, add => add(text))
+  }
+}
+
+// A file that already has this text is accepted, so that an interrupted run can be repeated.
+fn restore(folder: io.Folder, name: Name, text: [u8]) {
+  parent = parent_of(name)
+  if parent != "" { folder.make_folders(parent) }
+  folder.save_new(name, text) catch e {
+    if e.reason is not :exists { fail e }
+    if folder.read(name) != text {
+      fail Refusal { message: "{folder.name_of(name)} has other text, so it was left alone" }
+    }
+
+    // The run that saved it may have failed before it was safely on the disk.
+    folder.sync(name)
+    folder.sync(parent)
+  }
+}
+
+fn parent_of(name: Str) -> Str { name[..name.find_last('/') else 0] }
