@@ -31,34 +31,31 @@ pub table Problem | message: Str {
 
 // Collects newsletters. No code can be chosen until they've all been counted.
 pub type Packer { tally: Tally, drafts: List<Draft> }
-type Draft { name: Name, text_size: Size, ids: List<u32> }
+type Draft { name: Name, text_size: Size, tokens: tally.Span }
 
 pub fn Packer.new() -> Packer { Packer { tally: Tally(), drafts: [] } }
 
 pub fn Packer.add(edit self, name: Name, text: [u8]) {
-  @drafts.push(Draft { name, text_size: text.size, ids: @tally.ids_of(text) })
+  @drafts.push(Draft { name, text_size: text.size, tokens: @tally.add(text) })
 }
 
 // Returns the archive's bytes.
 pub fn Packer.finish(self) -> List<u8> {
-  spellings = @tally.spellings[..]
-  var uses = List<Size>.filled(spellings.size, 0)
-  for draft in @drafts {
-    for id in draft.ids { uses[id] += 1 }
-  }
-
-  ranked_ids = vocabulary.ranking(spellings, uses)
-  split = splits.best(ranked_ids.map(id => uses[id]))
-  encoder = coding.Encoder(split, ranked_ids)
+  ranked_ids = vocabulary.ranking(@tally)
+  split = splits.best(ranked_ids.map(id => @tally.uses(id)))
+  var ranks = List.filled(@tally.size(), u32(0))
+  for rank, id in ranked_ids { ranks[id] = u32(rank) }
+  encoder = coding.Encoder(split, ranks)
 
   var out = concat([signature, [u8(version), u8(split - 1)]])
-  words = Vocabulary.of(ranked_ids.map(id => spellings[id][..]))
+  words = Vocabulary.of(ranked_ids.map(id => @tally.spelling(id)))
   words.write(edit out)
   leb128.put(edit out, u64(@drafts.size))
   for draft in @drafts {
     cursor.put_length_prefixed(edit out, draft.name)
     leb128.put(edit out, u64(draft.text_size))
-    coded = encoder.encode(draft.ids)
+    var coded = List<u8>()
+    encoder.encode(@tally.ids_in(draft.tokens), edit coded)
     cursor.put_length_prefixed(edit out, coded)
     marks = coding.line_marks(split, words, coded) catch _ { panic("the codes were just made") }
     for i in 1..marks.size { leb128.put(edit out, u64(marks[i] - marks[i - 1])) }

@@ -1,6 +1,7 @@
 // Turns whole texts into codes and back. These loops do what `dense.encode` and `dense.decode` do,
 // without a branch on the size of each code, which a processor can't predict.
 import ./dense { Split }
+import ./tally
 import ./vocabulary { Vocabulary }
 
 // Coded text is decoded in blocks of this many bytes, and an archive counts the lines of each.
@@ -9,43 +10,56 @@ pub const block_size = 1024
 // The coded text has a code that's cut short, or that no token has.
 pub type BadCode {}
 
-// The code of each token id.
-pub type Encoder { split: Split, ranks: List<Size>, short_codes: List<u64> }
+// The code of each token id. A code of up to 7 bytes has its size in the top byte. A longer one
+// has a 0 there, and its rank below.
+pub type Encoder { split: Split, codes: List<u64> }
 
-// `ranked_ids` has every id once, in order of rank.
-pub fn Encoder.new(split: Split, ranked_ids: [Int]) -> Encoder {
-  var ranks = List<Size>.filled(ranked_ids.size, 0)
-  var short_codes = List.filled(ranked_ids.size, u64(0))
-  for rank, id in ranked_ids {
-    ranks[id] = rank
-
-    // A short code has its size in the top byte. One that doesn't fit below that is left as 0.
-    code = dense.encode(split, rank)
-    if code.size < 8 {
-      short_codes[id] = code.load_le64_padded() | (u64(code.size) << 56)
-    }
-  }
-
-  Encoder { split, ranks, short_codes }
+// `ranks` has the rank of each id.
+pub fn Encoder.new(split: Split, ranks: [u32]) -> Encoder {
+  var codes = ranks.map(rank => packed_code(split, rank))
+  if edit codes.get(tally.escape) is some(code) { code = 0 }
+  Encoder { split, codes }
 }
 
-pub fn Encoder.encode(self, ids: [u32]) -> List<u8> {
-  var out = List<u8>(), at: Size = 0
-  for id in ids {
-    if at + 8 > out.size { out.grow_to(at + 4096, 0) }
-    code = @short_codes[id]
-    if code == 0 {
-      out.truncate(at)
-      out.extend(dense.encode(@split, @ranks[id]))
-      at = out.size
-    } else {
-      out.store_le64(at, code)
-      at += Int(code >> 56)
-    }
+inline fn packed_code(split: Split, rank: u32) -> u64 {
+  (stoppers, continuers) = (u32(split), u32(256 - split))
+  var code = u64(rank % stoppers), size = u64(1), number = rank / stoppers
+  while number > 0 {
+    if size == 7 { return u64(rank) }
+    code = (code << 8) | u64(stoppers + (number - 1) % continuers)
+    number = (number - 1) / continuers
+    size += 1
   }
 
-  out.truncate(at)
-  out
+  code | (size << 56)
+}
+
+// Appends the codes of a text's tokens.
+pub fn Encoder.encode(self, ids: tally.Ids, edit out: List<u8>) {
+  var buffer = [u8(0); 8 * block_size], escapes = 0
+  for block in ids.short.chunks(block_size) {
+    var at: Size = 0
+    for id in block {
+      var code = @codes[id]
+      if code >> 56 == 0 {
+        if id == tally.escape {
+          code = @codes[ids.escaped[escapes]]
+          escapes += 1
+        }
+
+        if code >> 56 == 0 {
+          out.extend(buffer[..at])
+          out.extend(dense.encode(@split, Int(code)))
+          at = 0
+        }
+      }
+
+      buffer.store_le64(at, code)
+      at += Int(code >> 56)
+    }
+
+    out.extend(buffer[..at])
+  }
 }
 
 // Returns the text that the codes stand for, with the spaces between its words put back.

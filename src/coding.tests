@@ -2,6 +2,12 @@ const word_count = 3000
 const words: List<Text> = List.filled_by(word_count, n => "w{n}")
 const numbered: Vocabulary = Vocabulary.of(words.map(word => word.bytes))
 
+fn encoded(split: Split, ranks: [u32], short: [u16], escaped: [u32]) -> List<u8> {
+  var out = List<u8>()
+  Encoder(split, ranks).encode(tally.Ids { short, escaped }, edit out)
+  out
+}
+
 test "a space is put back only between two words" {
   few = Vocabulary.of(["the".bytes, "Llanfairpwllgwyngyll".bytes, ", ".bytes])
   expect decode(2, few, [0, 1, 2, 0, 0, 0]) == "the Llanfairpwllgwyngyll, the the".bytes
@@ -12,13 +18,18 @@ test "a space is put back only between two words" {
 test "a long text has the codes that the dense code gives, and decodes again" {
   split = each(1, 2, 200, 254, 255)
   ids = List.filled_by(4000, i => u32(i * 7 % word_count))
-  coded = Encoder(split, List.filled_by(word_count, id => id)).encode(ids)
+  coded = encoded(split, List.filled_by(word_count, id => u32(id)), ids.map(id => u16(id)), [])
   expect coded == ids.flat_map(id => dense.encode(split, id))
   expect decode(split, numbered, coded) == ids.map(id => words[id]).join(" ").bytes
 }
 
-test "ids are coded by their ranks" {
-  expect Encoder(2, [2, 0, 1]).encode([0, 1, 2]) == [1, 2, 0, 0]
+test "ids are coded by their ranks" { expect encoded(2, [1, 2, 0], [0, 1, 2], []) == [1, 2, 0, 0] }
+
+test "ids that don't fit in 16 bits are coded too" {
+  split = each(200, 255)
+  ranks = List.filled_by(70_000, id => u32(id % 3000))
+  expect encoded(split, ranks, [tally.escape, 5, tally.escape], [69_001, 68_999])
+    == [1, 5, 2999].flat_map(rank => dense.encode(split, rank))
 }
 
 // Decodes one code at a time, with the proved decoder.

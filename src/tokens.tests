@@ -43,3 +43,19 @@ test "spaces and characters may lie across the edge of a block" {
     }
   }
 }
+
+test "tokens may lie across the edge of a window, or be longer than one" {
+  filler = each("x", ".", "a ")
+  sample = each("a b  c ’ d", " a", " ", "", "é—", ". ")
+  for padding in window_size - 4..window_size + 2 {
+    text = concat([filler.repeat(padding).first_bytes(padding), sample])
+    expect tokens_of(text) == plain.tokens(text)
+  }
+}
+
+test "every character that starts as a curly quote does is cut as the plain version cuts it" {
+  for last in 0..256 {
+    text: List<u8> = ['a', 0xe2, 0x80, u8(last), 'a', 0xe2, 0x81, u8(last), 0xe2, 0x80]
+    expect tokens_of(text) == plain.tokens(text)
+  }
+}

@@ -10,6 +10,7 @@
 //   bytes    those that it adds
 import cursor
 import leb128
+import ./tally { Tally }
 import ./tokens
 
 const max_shared = 7
@@ -30,12 +31,10 @@ pub type Vocabulary {
 pub type Invalid {}
 
 // Returns the ids of the tokens in order of rank.
-pub fn ranking(spellings: [List<u8>], uses: [Size]) -> List<Int> {
-  require spellings.size == uses.size
-
-  var ids = List.filled_by(spellings.size, id => id)
-  ids.sort_by(id => spellings[id][..])
-  ids.sort_by_int(id => -uses[id])
+pub fn ranking(tally: Tally) -> List<u32> {
+  var ids = tally.used_ids()
+  ids.sort_by(id => tally.spelling(id))
+  ids.sort_by_int(id => -tally.uses(id))
   ids
 }
 

@@ -10,8 +10,10 @@ fn read_back(bytes: [u8]) -> Vocabulary {
 }
 
 test "the most used token is first, and ties are in alphabetical order" {
-  spellings = ["pond", "the", "mill", "a"].map(word => word.bytes.list())
-  expect ranking(spellings, [2, 9, 2, 1]) == [1, 2, 0, 3]
+  var counted = Tally()
+  _ = counted.add("pond the mill a the pond the mill")
+  expect ranking(counted).map(id => counted.spelling(id).utf8_lossy())
+    == ["the", "mill", "pond", "a"]
 }
 
 test "the format, worked by hand" {
