@@ -13,6 +13,7 @@
 import crc
 import cursor
 import leb128
+import ./breaks { Breaks }
 import ./coding
 import ./dense { Split }
 import ./names { Name }
@@ -50,6 +51,7 @@ pub fn Packer.finish(self) -> List<u8> {
   var out = concat([signature, [u8(version), u8(split - 1)]])
   words = Vocabulary.of(ranked_ids.map(id => @tally.spelling(id)))
   words.write(edit out)
+  line_breaks = Breaks(split, words.size(), words.breaks())
   leb128.put(edit out, u64(@drafts.size))
   for draft in @drafts {
     cursor.put_length_prefixed(edit out, draft.name)
@@ -57,8 +59,8 @@ pub fn Packer.finish(self) -> List<u8> {
     var coded = List<u8>()
     encoder.encode(@tally.ids_in(draft.tokens), edit coded)
     cursor.put_length_prefixed(edit out, coded)
-    marks = coding.line_marks(split, words, coded) catch _ { panic("the codes were just made") }
-    for i in 1..marks.size { leb128.put(edit out, u64(marks[i] - marks[i - 1])) }
+    counts = line_breaks.count_by_block(coded) catch _ { panic("the codes were just made") }
+    for newlines in counts { leb128.put(edit out, u64(newlines)) }
   }
 
   out.put_le32(crc.crc32c(0, out))
@@ -66,7 +68,14 @@ pub fn Packer.finish(self) -> List<u8> {
 }
 
 // An archive that's been opened. Its coded texts are still the bytes that it was read from.
-pub data Archive { size: Size, split: Split, vocabulary: Vocabulary, newsletters: List<Newsletter> }
+pub data Archive {
+  size: Size,
+  split: Split,
+  vocabulary: Vocabulary,
+  breaks: Breaks,
+  newsletters: List<Newsletter>,
+}
+
 pub data Newsletter { name: Name, text_size: Size, coded: [u8], line_marks: List<Size> }
 
 pub fn open(bytes: [u8]) -> Archive {
@@ -87,7 +96,13 @@ fn parse(contents: [u8], size: Size) -> Archive {
   for _ in 0..input.varint_size() { newsletters.push(parse_newsletter(edit input)) }
 
   if not input.is_at_end() { fail Problem.damaged }
-  Archive { size, split, vocabulary: words, newsletters }
+  Archive {
+    size,
+    split,
+    breaks: Breaks(split, words.size(), words.breaks()),
+    vocabulary: words,
+    newsletters,
+  }
 }
 
 fn parse_newsletter(edit input: cursor.Cursor) -> Newsletter {
@@ -96,7 +111,7 @@ fn parse_newsletter(edit input: cursor.Cursor) -> Newsletter {
   text_size = input.varint_size()
   coded = input.length_prefixed()
   var line_marks: List<Size> = [0]
-  for block in 0..coded.size / coding.block_size {
+  for block in 0..coded.size / breaks.block_size {
     newlines = line_marks[block] + input.varint_size()
     if newlines > text_size { fail Problem.damaged }
     line_marks.push(newlines)

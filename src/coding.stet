@@ -1,14 +1,11 @@
 // Turns whole texts into codes and back. These loops do what `dense.encode` and `dense.decode` do,
 // without a branch on the size of each code, which a processor can't predict.
-import ./dense { Split }
+import ./dense { BadCode, Split }
 import ./tally
 import ./vocabulary { Vocabulary }
 
-// Coded text is decoded in blocks of this many bytes, and an archive counts the lines of each.
-pub const block_size = 1024
-
-// The coded text has a code that's cut short, or that no token has.
-pub type BadCode {}
+// Long texts are coded and decoded in blocks of this many tokens or bytes.
+const block_size = 1024
 
 // The code of each token id. A code of up to 7 bytes has its size in the top byte. A longer one
 // has a 0 there, and its rank below.
@@ -80,37 +77,6 @@ pub fn decode(split: Split, vocabulary: Vocabulary, coded: [u8]) -> List<u8> {
   if number > 0 { fail BadCode {} }
   out.truncate(at)
   out
-}
-
-// Returns the number of newlines before the start of each block. A code belongs to the block that
-// its last byte is in.
-pub fn line_marks(split: Split, vocabulary: Vocabulary, coded: [u8]) -> List<Size> {
-  var marks: List<Size> = [0], ranks = [0; block_size], number = 0
-  for block in coded[..coded.size - coded.size % block_size].chunks(block_size) {
-    count = decode_ranks(split, vocabulary.size(), block, edit number, edit ranks)
-    marks.push(marks[marks.size - 1] + ranks[..count].sum(rank => vocabulary.newlines[rank]))
-  }
-
-  marks
-}
-
-// Passes over whole codes, and stops before the one that would bring the count of newlines to
-// `limit`. Returns how many bytes and how many newlines it passed.
-pub fn skip(split: Split, vocabulary: Vocabulary, coded: [u8], limit: Int) -> (Size, Int) {
-  newlines = vocabulary.newlines[..]
-  var passed = 0, number = 0
-  for at, byte in coded {
-    stopper_mask = -Int(byte < split)
-    rank = (number * split + byte) & stopper_mask
-    number = after_byte(split, number, byte)
-    if rank >= newlines.size or number > newlines.size { fail BadCode {} }
-    total = passed + (newlines[rank] & stopper_mask)
-    if total >= limit { return (dense.code_start(split, coded, at), passed) }
-    passed = total
-  }
-
-  if number > 0 { fail BadCode {} }
-  (coded.size, passed)
 }
 
 // Stores the rank of each code that ends in the block, and returns how many there are. `number`

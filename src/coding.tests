@@ -57,11 +57,3 @@ test "a code that's cut short, or past the last rank, is refused" {
   expect decode(200, numbered, dense.encode(200, word_count)) fails BadCode {}
   expect decode(1, numbered, List.filled(100, u8(255))) fails BadCode {}
 }
-
-test "skipping stops before the code that has the last newline wanted" {
-  few = Vocabulary.of(["\n".bytes, "a".bytes, "\n\n".bytes])
-  coded: List<u8> = [1, 0, 1, 2, 0, 1]
-  expect List.filled_by(4, n => skip(2, few, coded, n + 1)) == [(1, 0), (3, 1), (3, 1), (6, 3)]
-  expect skip(2, few, [2], 9) fails BadCode {}
-  expect skip(2, few, [2, 1], 9) fails BadCode {}
-}

@@ -13,6 +13,9 @@ pub type Split = Int where 1 <= it <= 256
 // How many items a list in memory can have.
 pub type Count = Int where 0 <= it <= 1 << 48
 
+// The coded text has a code that's cut short, or that no token has.
+pub data BadCode {}
+
 // The continuers count in base 256 - split, with digits that start from 1 and not from 0.
 pub spec fn continuers(split: Split, number: Int) -> [u8] {
   if number <= 0 or split == 256 { return [] }
@@ -106,6 +109,15 @@ pub fn code_start(split: Split, coded: [u8], at: Size) -> Size {
   var start = at
   while not is_code_start(split, coded, start) { start -= 1 }
   start
+}
+
+// Returns the byte before `at` and the 64 from there on, with a stopper for any that's missing.
+pub fn padded_block(coded: [u8], at: Size) -> [u8; 65] {
+  var block = [u8(0); 65]
+  if at > 0 { block[0] = coded[at - 1] }
+  rest = coded[at..].first_items(64)
+  block[1..1 + rest.size].copy_from(rest)
+  block
 }
 
 // Returns the first place, from `from` on, where a code starts and the bytes are `wanted`. Nothing

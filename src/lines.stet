@@ -1,7 +1,7 @@
 // Finds and unpacks single lines of a newsletter. The archive's line marks let a reader jump to
 // within a block of any line, so the text before it is never decoded. Lines count from 0 here.
 import ./archive { Archive, Newsletter }
-import ./coding { block_size }
+import ./breaks { block_size }
 import ./dense
 
 // A place in a newsletter, which only moves forward. What's left to read is `rest`, which is the
@@ -50,7 +50,7 @@ fn Reader.read_until_break(edit self, edit out: List<u8>) -> [u8] {
   var after_word = false
   while not @is_past_last_code() {
     rank = @next_rank()
-    if words.newlines[rank] > 0 { return words.spelling(rank) }
+    if not words.is_word[rank] and words.spelling(rank).has('\n') { return words.spelling(rank) }
     if words.is_word[rank] and after_word { out.push(' ') }
     out.extend(words.spelling(rank))
     after_word = words.is_word[rank]
@@ -81,12 +81,11 @@ fn Reader.skip_to_line(edit self, target: Size) {
 
 // Moves on to `end`, or to the code that has the `limit`th newline from here if that comes first.
 fn Reader.skip_codes(edit self, end: Size, limit: Int) {
-  codes = @newsletter.coded[@at..end]
-  (size, newlines) = coding.skip(@packed.split, @packed.vocabulary, codes, limit) catch _ {
+  (at, newlines) = @packed.breaks.skip(@newsletter.coded, @at, end, limit) catch _ {
     fail archive.Problem.damaged
   }
 
-  @at += size
+  @at = at
   @line += newlines
 }
 

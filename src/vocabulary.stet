@@ -10,6 +10,7 @@
 //   bytes    those that it adds
 import cursor
 import leb128
+import ./breaks { Break }
 import ./tally { Tally }
 import ./tokens
 
@@ -24,7 +25,6 @@ pub type Vocabulary {
   starts: List<Size> = [0],
   // This is stored, so that a later version of Unicode can't change where spaces are restored.
   pub readonly is_word: List<Bool> = [],
-  pub readonly newlines: List<Size> = [],
 }
 
 // The stored bytes can't be a vocabulary.
@@ -52,13 +52,22 @@ fn Vocabulary.push(edit self, shared: Size, added: [u8], is_word: Bool) {
   @spellings[start + shared..start + shared + added.size].copy_from(added)
   @starts.push(start + shared + added.size)
   @is_word.push(is_word)
-  @newlines.push(if is_word { 0 } else { @spelling(@size() - 1).count(byte => byte == '\n') })
 }
 
 pub fn Vocabulary.size(self) -> Size { @is_word.size }
 
 pub fn Vocabulary.spelling(self, rank: Size) -> [u8] {
   @spellings[@starts[rank]..@starts[rank + 1]]
+}
+
+pub fn Vocabulary.breaks(self) -> List<Break> {
+  var found = List<Break>()
+  for rank, is_word in @is_word {
+    newlines = if is_word { 0 } else { @spelling(rank).count(byte => byte == '\n') }
+    if newlines > 0 { found.push(Break { rank, newlines }) }
+  }
+
+  found
 }
 
 // Returns the rank of each token, or none if any of them isn't in the vocabulary.
