@@ -49,9 +49,12 @@ pub fn Packer.finish(self) -> List<u8> {
   encoder = coding.Encoder(split, ranks)
 
   var out = concat([signature, [u8(version), u8(split - 1)]])
-  words = Vocabulary.of(ranked_ids.map(id => @tally.spelling(id)))
-  words.write(edit out)
-  line_breaks = Breaks(split, words.size(), words.breaks())
+  leb128.put(edit out, u64(ranked_ids.size))
+  start = out.size
+  vocabulary.write(ranked_ids.map(id => @tally.spelling(id)), edit out)
+  var words = Vocabulary(ranked_ids.size)
+  _ = words.read(out[start..], ranked_ids.size) catch _ { panic("it was just written") }
+  line_breaks = Breaks(split, words.size, words.breaks())
   leb128.put(edit out, u64(@drafts.size))
   for draft in @drafts {
     cursor.put_length_prefixed(edit out, draft.name)
@@ -89,8 +92,10 @@ pub fn open(bytes: [u8]) -> Archive {
 fn parse(contents: [u8], size: Size) -> Archive {
   var input = cursor.new(contents)
   split = Int(input.u8()) + 1
-  words = Vocabulary.read(edit input)
-  if split == 256 and words.size() > 256 { fail Problem.damaged }
+  count = input.varint_size()
+  var words = Vocabulary()
+  _ = input.bytes(words.read(input.rest, count))
+  if split == 256 and words.size > 256 { fail Problem.damaged }
 
   var newsletters = List<Newsletter>()
   for _ in 0..input.varint_size() { newsletters.push(parse_newsletter(edit input)) }
@@ -99,7 +104,7 @@ fn parse(contents: [u8], size: Size) -> Archive {
   Archive {
     size,
     split,
-    breaks: Breaks(split, words.size(), words.breaks()),
+    breaks: Breaks(split, words.size, words.breaks()),
     vocabulary: words,
     newsletters,
   }
@@ -128,5 +133,5 @@ pub fn Archive.text_of(self, newsletter: Newsletter) -> List<u8> {
 
 // Returns the rank whose code starts at `at` in a newsletter's coded text, and where the code ends.
 pub inline fn Archive.decode_at(self, coded: [u8], at: Size) -> (Size, Size) {
-  dense.decode(@split, @vocabulary.size(), coded, at) else fail Problem.damaged
+  dense.decode(@split, @vocabulary.size, coded, at) else fail Problem.damaged
 }

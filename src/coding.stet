@@ -2,9 +2,9 @@
 // without a branch on the size of each code, which a processor can't predict.
 import ./dense { BadCode, Split }
 import ./tally
-import ./vocabulary { Vocabulary }
+import ./vocabulary { Vocabulary, slot_size }
 
-// Long texts are coded and decoded in blocks of this many tokens or bytes.
+// Long texts are coded in blocks of this many tokens.
 const block_size = 1024
 
 // The code of each token id. A code of up to 7 bytes has its size in the top byte. A longer one
@@ -60,46 +60,81 @@ pub fn Encoder.encode(self, ids: tally.Ids, edit out: List<u8>) {
 }
 
 // Returns the text that the codes stand for, with the spaces between its words put back.
-pub fn decode(split: Split, vocabulary: Vocabulary, coded: [u8]) -> List<u8> {
-  var out = List.filled(3 * coded.size + 1, u8(0)), at: Size = 0, after_word = false
-  var ranks = [0; block_size], number = 0
-  for block in coded.chunks(block_size) {
-    count = decode_ranks(split, vocabulary.size(), block, edit number, edit ranks)
-    for rank in ranks[..count] {
-      if rank >= vocabulary.size() { fail BadCode {} }
-      is_word = vocabulary.is_word[rank]
-      out[at] = ' '
-      at = vocabulary.copy_to(rank, edit out, at + Int(is_word & after_word))
-      after_word = is_word
+pub fn decode(split: Split, words: Vocabulary, coded: [u8]) -> List<u8> {
+  var out = List<u8>(), decoder = Decoder(split), at: Size = 0
+  out.reserve(4 * coded.size)
+  while at < coded.size {
+    at = decoder.decode_run(words, coded, at, edit out)
+    if at < coded.size {
+      (rank, end) = dense.decode(split, words.size, coded, at) else fail BadCode {}
+      decoder.put(words.spelling(rank), words.is_word(rank), edit out)
+      at = end
     }
   }
 
-  if number > 0 { fail BadCode {} }
-  out.truncate(at)
   out
 }
 
-// Stores the rank of each code that ends in the block, and returns how many there are. `number`
-// carries the continuers of an unfinished code from one block to the next.
-inline fn decode_ranks(
-  split: Split,
-  limit: Size,
-  block: [u8],
-  edit number: Int,
-  edit ranks: [Int],
-) -> Size {
-  var count: Size = 0
-  for byte in block {
-    ranks[count] = number * split + byte
-    count += Int(byte < split)
-    number = after_byte(split, number, byte)
-    if number > limit { fail BadCode {} }
-  }
+// Codes are decoded this many bytes at a time, into a buffer that has room for any short tokens.
+const run_size = 128
+const buffer_size = (run_size + 1) * slot_size
 
-  count
+// Turns a series of codes into text.
+pub type Decoder {
+  split: Split,
+  is_after_word: Bool = false,
+  buffer: [u8; buffer_size] = [0; buffer_size],
 }
 
-// Adds a continuer to the number that those before it stand for. A stopper resets it to 0.
-inline fn after_byte(split: Split, number: Int, byte: u8) -> Int {
-  (number * (256 - split) + (byte - split) + 1) & (Int(byte < split) - 1)
+pub fn Decoder.new(split: Split) -> Decoder { Decoder { split } }
+
+// The next token doesn't follow on from the last one.
+pub fn Decoder.restart(edit self) { @is_after_word = false }
+
+pub fn Decoder.put(edit self, token: [u8], is_word: Bool, edit out: List<u8>) {
+  if is_word and @is_after_word { out.push(' ') }
+  out.extend(token)
+  @is_after_word = is_word
+}
+
+// Appends the tokens of the codes from `from` on, for as long as they're short and are in `words`.
+// Returns where the first code that's left starts.
+pub simd fn Decoder.decode_run(
+  edit self,
+  words: Vocabulary,
+  coded: [u8],
+  from: Size,
+  edit out: List<u8>,
+) -> Size {
+  (split, slots) = (@split, words.slots[..words.size * slot_size])
+  var number = 0, after_word = Int(@is_after_word), at = from, is_stuck = false
+  while at < coded.size and not is_stuck {
+    var size: Size = 0
+    end = min(at + run_size, coded.size)
+    while at < end {
+      // A continuer goes through the same steps as a stopper, and writes nothing that's kept.
+      byte = coded[at]
+      stopper_mask = -Int(byte < split)
+      rank = number * split + byte
+      place = (rank & stopper_mask) * slot_size
+      if number > words.size or place + slot_size > slots.size { break }
+      slot = slots[place..place + slot_size]
+      shape = Int(slot[slot_size - 1]) & stopper_mask
+      if (shape & 15) | ~stopper_mask == 0 { break }
+      is_word = shape >> 7
+      @buffer[size] = ' '
+      size += is_word & after_word
+      @buffer[size..size + slot_size].copy_from(slot)
+      size += shape & 15
+      after_word = (after_word & ~stopper_mask) | is_word
+      number = (number * (256 - split) + (byte - split) + 1) & ~stopper_mask
+      at += 1
+    }
+
+    out.extend(@buffer[..size])
+    is_stuck = at < end
+  }
+
+  @is_after_word = after_word == 1
+  if number > 0 { from + dense.code_start(split, coded[from..], at - from) } else { at }
 }

@@ -1,6 +1,8 @@
+import ./samples { vocabulary_of }
+
 const word_count = 3000
 const words: List<Text> = List.filled_by(word_count, n => "w{n}")
-const numbered: Vocabulary = Vocabulary.of(words.map(word => word.bytes))
+const numbered: Vocabulary = vocabulary_of(words.map(word => word.bytes))
 
 fn encoded(split: Split, ranks: [u32], short: [u16], escaped: [u32]) -> List<u8> {
   var out = List<u8>()
@@ -9,7 +11,7 @@ fn encoded(split: Split, ranks: [u32], short: [u16], escaped: [u32]) -> List<u8>
 }
 
 test "a space is put back only between two words" {
-  few = Vocabulary.of(["the".bytes, "Llanfairpwllgwyngyll".bytes, ", ".bytes])
+  few = vocabulary_of(["the".bytes, "Llanfairpwllgwyngyll".bytes, ", ".bytes])
   expect decode(2, few, [0, 1, 2, 0, 0, 0]) == "the Llanfairpwllgwyngyll, the the".bytes
   expect decode(2, few, []) == []
 }

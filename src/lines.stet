@@ -50,10 +50,10 @@ fn Reader.read_until_break(edit self, edit out: List<u8>) -> [u8] {
   var after_word = false
   while not @is_past_last_code() {
     rank = @next_rank()
-    if not words.is_word[rank] and words.spelling(rank).has('\n') { return words.spelling(rank) }
-    if words.is_word[rank] and after_word { out.push(' ') }
+    if not words.is_word(rank) and words.spelling(rank).has('\n') { return words.spelling(rank) }
+    if words.is_word(rank) and after_word { out.push(' ') }
     out.extend(words.spelling(rank))
-    after_word = words.is_word[rank]
+    after_word = words.is_word(rank)
   }
 
   []

@@ -75,5 +75,5 @@ fn has_after(packed: Archive, coded: [u8], word_end: Size, tail: [u8]) -> Bool {
 // Given the code next to a word's, returns the separator on that side of the word.
 fn separator_at(packed: Archive, coded: [u8], at: Size) -> [u8] {
   (rank, _) = packed.decode_at(coded, at)
-  if packed.vocabulary.is_word[rank] { " ".bytes } else { packed.vocabulary.spelling(rank) }
+  if packed.vocabulary.is_word(rank) { " ".bytes } else { packed.vocabulary.spelling(rank) }
 }

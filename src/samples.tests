@@ -1,12 +1,20 @@
 // Archives for tests to work on.
 import crc
 import ./archive
+import ./vocabulary { Vocabulary }
 
 // Packs the texts, under the names 0, 1, 2 and so on.
 pub fn packed(texts: [List<u8>]) -> List<u8> {
   var packer = archive.Packer()
   for number, text in texts { packer.add("{number}", text) }
   packer.finish()
+}
+
+pub fn vocabulary_of(spellings: [[u8]]) -> Vocabulary {
+  var stored = List<u8>(), words = Vocabulary()
+  vocabulary.write(spellings, edit stored)
+  _ = words.read(stored, spellings.size) catch _ { panic("it was just written") }
+  words
 }
 
 // Gives changed bytes a checksum that fits them, as only a forger would.

@@ -11,7 +11,7 @@ pub fn of(opened: Archive) -> List<u8> {
   }
 
   report += row("{text_total}", "{coded_total}", "in all")
-  report += "\nvocabulary: {opened.vocabulary.size()} words and separators\n"
+  report += "\nvocabulary: {opened.vocabulary.size} words and separators\n"
   report += "split:      {opened.split} byte values end a code, and {256 - opened.split} continue one\n"
   report += "archive:    {opened.size} bytes\n"
   system.raw_name_bytes(report)

@@ -1,6 +1,6 @@
 // The distinct tokens of an archive, listed by rank, with the most used first.
 //
-// It's stored as a count, and then each token as what it adds to the start of the one before it.
+// It's stored with each token as what it adds to the start of the one before it.
 // Tokens that are used equally often are in alphabetical order, so most share a few bytes.
 //
 //   1 byte   bit 7: the token is a word
@@ -8,23 +8,29 @@
 //            bits 0 to 3: how many bytes it adds, or 15 for more than 14
 //   varint   only after a 15: how many it adds beyond that
 //   bytes    those that it adds
-import cursor
 import leb128
 import ./breaks { Break }
+import ./dense
 import ./tally { Tally }
 import ./tokens
 
 const max_shared = 7
 const long_size = 15
 
-// So many zeros follow the last spelling that any short one can be copied as a whole block.
-const block_size = 16
+// Each token has a slot of this size, so that it can be found and copied in one step. A short token
+// is at the start of its slot, and its size is in the last byte, along with `word_bit`. A long one
+// has a size of 0 there, and its slot says where it starts and ends in `long_spellings`.
+pub const slot_size = 16
+const max_short_size = 15
 
+// This is stored, so that a later version of Unicode can't change where spaces are restored.
+const word_bit = 0x80
+
+// Some tokens, unpacked. There's a spare slot after the last.
 pub type Vocabulary {
-  spellings: List<u8> = List.filled(block_size, u8(0)),
-  starts: List<Size> = [0],
-  // This is stored, so that a later version of Unicode can't change where spaces are restored.
-  pub readonly is_word: List<Bool> = [],
+  pub readonly size: dense.Count = 0,
+  pub readonly slots: List<u8>,
+  long_spellings: List<u8> = [],
 }
 
 // The stored bytes can't be a vocabulary.
@@ -38,32 +44,97 @@ pub fn ranking(tally: Tally) -> List<u32> {
   ids
 }
 
-pub fn Vocabulary.of(ranked: [[u8]]) -> Vocabulary {
-  var vocabulary = Vocabulary {}
-  for token in ranked { vocabulary.push(0, token, tokens.is_in_word(token, 0)) }
-  vocabulary
+// Stores tokens one after another.
+pub fn write(spellings: [[u8]], edit out: List<u8>) {
+  for i, token in spellings {
+    shared = if i == 0 { 0 } else { min(token.common_prefix(spellings[i - 1]).size, max_shared) }
+    added = token.size - shared
+    out.push(
+      u8((word_bit * Int(tokens.is_in_word(token, 0))) | (shared << 4) | min(added, long_size))
+    )
+    if added >= long_size { leb128.put(edit out, u64(added - long_size)) }
+    out.extend(token[shared..])
+  }
 }
 
-// Adds a token that begins with `shared` bytes of the one before.
-fn Vocabulary.push(edit self, shared: Size, added: [u8], is_word: Bool) {
-  start = @starts[@size()]
-  @spellings.grow_by(shared + added.size, 0)
-  if shared > 0 { @spellings.copy_items(@starts[@size() - 1], start, shared) }
-  @spellings[start + shared..start + shared + added.size].copy_from(added)
-  @starts.push(start + shared + added.size)
-  @is_word.push(is_word)
+// Starts with no tokens, and room for so many.
+pub fn Vocabulary.new(room: Size = 0) -> Vocabulary {
+  Vocabulary { slots: List.filled((room + 1) * slot_size, u8(0)) }
 }
 
-pub fn Vocabulary.size(self) -> Size { @is_word.size }
+pub fn Vocabulary.clear(edit self) {
+  @size = 0
+  @long_spellings.clear()
+}
 
-pub fn Vocabulary.spelling(self, rank: Size) -> [u8] {
-  @spellings[@starts[rank]..@starts[rank + 1]]
+// Adds the `count` tokens that `stored` starts with, and returns how many bytes they took.
+pub simd fn Vocabulary.read(edit self, stored: [u8], count: Size) -> Size {
+  if count > stored.size { fail Invalid {} }
+  @slots.grow_to((@size + count + 1) * slot_size, 0)
+
+  // A token shares at most 7 bytes, so the first 8 of the one before are enough to go on.
+  var at: Size = 0, head = u64(0), size: Size = 0
+  for rank in @size..@size + count {
+    header = stored.get(at) else fail Invalid {}
+    (shared, added) = (Int(header >> 4) & max_shared, Int(header) & long_size)
+    if shared > size or shared + added == 0 { fail Invalid {} }
+    head &= (u64(1) << (8 * shared)) - 1
+    if shared + added < max_short_size and at + 17 <= stored.size {
+      edit slot = @slots[rank * slot_size..(rank + 2) * slot_size]
+      head |= stored.load_le64(at + 1) <<% (8 * shared)
+      slot[shared..shared + 16].copy_from(stored[at + 1..at + 17])
+      slot.store_le64(0, head)
+      (at, size) = (at + 1 + added, shared + added)
+      slot[slot_size - 1] = (header & word_bit) | u8(size)
+    } else {
+      at = @read_slowly(rank, stored, at, head.le_bytes()[..shared])
+      (head, size) = (@spelling(rank).load_le64_padded(), @spelling(rank).size)
+    }
+  }
+
+  @size += count
+  at
+}
+
+// Reads any token, even a long one or one near the end, and returns where it ends.
+fn Vocabulary.read_slowly(edit self, rank: Size, stored: [u8], start: Size, shared: [u8]) -> Size {
+  var at: Int = start + 1, size = Int(stored[start]) & long_size
+  if size == long_size {
+    size += Size.of(leb128.read(stored, edit at) else fail Invalid {}) else fail Invalid {}
+  }
+
+  added = stored.slice(at, at + size) else fail Invalid {}
+  edit slot = @slots.chunk(rank, slot_size)
+  if shared.size + size <= max_short_size {
+    slot[..shared.size].copy_from(shared)
+    slot[shared.size..shared.size + size].copy_from(added)
+    slot[slot_size - 1] = (stored[start] & word_bit) | u8(shared.size + size)
+  } else {
+    slot.store_le64(0, u64(@long_spellings.size))
+    @long_spellings.extend(shared)
+    @long_spellings.extend(added)
+    slot.store_le64(8, u64(@long_spellings.size))
+    slot[slot_size - 1] = stored[start] & word_bit
+  }
+
+  at + size
+}
+
+pub inline fn Vocabulary.is_word(self, rank: Size) -> Bool {
+  @slots[rank * slot_size + slot_size - 1] >= word_bit
+}
+
+pub inline fn Vocabulary.spelling(self, rank: Size) -> [u8] {
+  slot = @slots[rank * slot_size..(rank + 1) * slot_size]
+  size = slot[slot_size - 1] & max_short_size
+  if size > 0 { return slot[..size] }
+  @long_spellings[Int(slot.load_le64(0))..Int(slot.load_le64(8) & ((1 << 56) - 1))]
 }
 
 pub fn Vocabulary.breaks(self) -> List<Break> {
   var found = List<Break>()
-  for rank, is_word in @is_word {
-    newlines = if is_word { 0 } else { @spelling(rank).count(byte => byte == '\n') }
+  for rank in 0..@size {
+    newlines = if @is_word(rank) { 0 } else { @spelling(rank).count(byte => byte == '\n') }
     if newlines > 0 { found.push(Break { rank, newlines }) }
   }
 
@@ -78,8 +149,8 @@ pub fn Vocabulary.ranks_of(self, wanted: [List<u8>]) -> List<Size>? {
     first_bytes[token[0]] = true
   }
 
-  for rank in 0..@size() {
-    if first_bytes[@spellings[@starts[rank]]] {
+  for rank in 0..@size {
+    if first_bytes[@spelling(rank)[0]] {
       if edit found.get(@spelling(rank)) is some(slot) { slot = rank }
     }
   }
@@ -87,49 +158,4 @@ pub fn Vocabulary.ranks_of(self, wanted: [List<u8>]) -> List<Size>? {
   var ranks = List<Size>()
   for token in wanted { ranks.push(try found[token]) }
   ranks
-}
-
-// Writes a token at `out[at..]`, and returns where it ends. It may also write junk after that.
-pub inline fn Vocabulary.copy_to(self, rank: Size, edit out: List<u8>, at: Size) -> Size {
-  (start, end) = (@starts[rank], @starts[rank + 1])
-  size = end - start
-  if at + size + block_size > out.size { out.grow_to(at + size + 4096, 0) }
-  if size <= block_size {
-    out[at..at + block_size].copy_from(@spellings[start..start + block_size])
-  } else {
-    out[at..at + size].copy_from(@spellings[start..end])
-  }
-
-  at + size
-}
-
-pub fn Vocabulary.write(self, edit out: List<u8>) {
-  leb128.put(edit out, u64(@size()))
-  for rank in 0..@size() {
-    token = @spelling(rank)
-    shared = if rank == 0 {
-      0
-    } else {
-      min(token.common_prefix(@spelling(rank - 1)).size, max_shared)
-    }
-
-    added = token.size - shared
-    out.push(u8((Int(@is_word[rank]) << 7) | (shared << 4) | min(added, long_size)))
-    if added >= long_size { leb128.put(edit out, u64(added - long_size)) }
-    out.extend(token[shared..])
-  }
-}
-
-pub fn Vocabulary.read(edit input: cursor.Cursor) -> Vocabulary {
-  var vocabulary = Vocabulary {}, previous_size = 0
-  for _ in 0..input.varint_size() {
-    header = Int(input.u8())
-    (shared, short_size) = ((header >> 4) & max_shared, header & long_size)
-    added = input.bytes(short_size + if short_size == long_size { input.varint_size() } else { 0 })
-    if shared > previous_size or shared + added.size == 0 { fail Invalid {} }
-    vocabulary.push(shared, added, header >= 0x80)
-    previous_size = shared + added.size
-  }
-
-  vocabulary
 }
