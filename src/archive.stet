@@ -17,7 +17,7 @@ import ./breaks { Breaks }
 import ./coding
 import ./dense { Split }
 import ./names { Name }
-import ./splits
+import ./ranking { Ranking }
 import ./tally { Tally }
 import ./vocabulary { Vocabulary }
 
@@ -42,8 +42,7 @@ pub fn Packer.add(edit self, name: Name, text: [u8]) {
 
 // Returns the archive's bytes.
 pub fn Packer.finish(self) -> List<u8> {
-  ranked_ids = vocabulary.ranking(@tally)
-  split = splits.best(ranked_ids.map(id => @tally.uses(id)))
+  Ranking { split, ids: ranked_ids } = ranking.of(@tally)
   var ranks = List.filled(@tally.size(), u32(0))
   for rank, id in ranked_ids { ranks[id] = u32(rank) }
   encoder = coding.Encoder(split, ranks)

@@ -9,8 +9,8 @@ fn unpacked(bytes: [u8]) -> List<List<u8>> {
 fn sample() -> List<u8> { packed(["the mill, the pond".bytes.list()]) }
 
 test "the format, worked by hand" {
-  words = concat(["\u{4}", [u8(0x83)], "the\u{2}, ", [u8(0x84)], "mill", [u8(0x84)], "pond"])
-  newsletters: List<u8> = [1, 1, '0', 18, 5, 0, 2, 1, 0, 3]
+  words = concat(["\u{4}\u{2}, ", [u8(0x84)], "mill", [u8(0x84)], "pond", [u8(0x83)], "the"])
+  newsletters: List<u8> = [1, 1, '0', 18, 5, 3, 1, 0, 3, 2]
   expect sample() == resealed(concat(["NEWSPACK\u{0}\u{1}\u{3}", words, newsletters, "CRC."]))
 }
 

@@ -92,6 +92,20 @@ proof fn continuers_differ(split: Split, a: Int, b: Int) {
   }
 }
 
+// Returns where the ranks with codes of each size start and end, among the first `count`.
+pub fn rank_ranges(split: Split, count: Size) -> List<(Size, Size)> {
+  require split < 256 or count <= 256
+
+  var ranges = List<(Size, Size)>(), start: Size = 0, codes: Int = split
+  while start < count {
+    end = min(start + codes, count)
+    ranges.push((start, end))
+    (start, codes) = (end, (end - start) * (256 - split))
+  }
+
+  ranges
+}
+
 // A code starts at the start of the text, and after each stopper.
 pub fn is_code_start(split: Split, coded: [u8], at: Size) -> Bool {
   require at <= coded.size

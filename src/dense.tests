@@ -11,6 +11,13 @@ test encode {
   256, 255    => [255]
 }
 
+test rank_ranges {
+  200, 0      => []
+  200, 200    => [(0, 200)]
+  200, 11_401 => [(0, 200), (200, 11_400), (11_400, 11_401)]
+  255, 600    => [(0, 255), (255, 510), (510, 600)]
+}
+
 test "every code of up to two bytes is used, in order" {
   split = each(1, 2, 128, 200, 255)
   var codes = List.filled_by(split, stopper => [u8(stopper)].list())

@@ -143,7 +143,7 @@ test "info lists the newsletters, and says how they're coded" with scenarios {
 
       vocabulary: 26 words and separators
       split:      26 byte values end a code, and 230 continue one
-      archive:    183 bytes
+      archive:    179 bytes
 
       """
     expect run_command("info news.pack") == CommandResult { stdout: expected }

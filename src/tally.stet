@@ -48,6 +48,19 @@ pub inline fn Tally.spelling(self, id: Size) -> [u8] {
   if key[15] == long_mark { @long_spellings[Int(key.load_le64(0))][..] } else { key[..key[15]] }
 }
 
+// The first 8 bytes of a token, as a number that sorts as they do.
+pub inline fn Tally.prefix(self, id: Size) -> u64 {
+  key = @entries[id].key[..]
+  if key[15] == long_mark { @spelling(id).load_be64(0) } else { key.load_be64(0) }
+}
+
+// Whether one token comes before another in alphabetical order.
+pub inline fn Tally.is_before(self, id: Size, other_id: Size) -> Bool {
+  (key, other) = (@entries[id].key[..], @entries[other_id].key[..])
+  if key[15] == long_mark or other[15] == long_mark { return @spelling(id) < @spelling(other_id) }
+  (key.load_be64(0), key.load_be64(8)) < (other.load_be64(0), other.load_be64(8))
+}
+
 pub fn Tally.ids_in(self, span: Span) -> Ids {
   Ids {
     short: @short_ids[span.start..span.end],

@@ -1,7 +1,7 @@
-// The distinct tokens of an archive, listed by rank, with the most used first.
+// The distinct tokens of an archive, listed by rank (see ranking.stet).
 //
 // It's stored with each token as what it adds to the start of the one before it.
-// Tokens that are used equally often are in alphabetical order, so most share a few bytes.
+// Tokens are mostly in alphabetical order, so most share a few bytes.
 //
 //   1 byte   bit 7: the token is a word
 //            bits 4 to 6: how many bytes it shares with the one before
@@ -11,7 +11,6 @@
 import leb128
 import ./breaks { Break }
 import ./dense
-import ./tally { Tally }
 import ./tokens
 
 const max_shared = 7
@@ -35,14 +34,6 @@ pub type Vocabulary {
 
 // The stored bytes can't be a vocabulary.
 pub type Invalid {}
-
-// Returns the ids of the tokens in order of rank.
-pub fn ranking(tally: Tally) -> List<u32> {
-  var ids = tally.used_ids()
-  ids.sort_by(id => tally.spelling(id))
-  ids.sort_by_int(id => -tally.uses(id))
-  ids
-}
 
 // Stores tokens one after another.
 pub fn write(spellings: [[u8]], edit out: List<u8>) {

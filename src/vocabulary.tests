@@ -11,13 +11,6 @@ fn read_back(count: Size, bytes: [u8]) -> Vocabulary {
   words
 }
 
-test "the most used token is first, and ties are in alphabetical order" {
-  var counted = Tally()
-  _ = counted.add("pond the mill a the pond the mill")
-  expect ranking(counted).map(id => counted.spelling(id).utf8_lossy())
-    == ["the", "mill", "pond", "a"]
-}
-
 test "the format, worked by hand" {
   expect stored(["mill".bytes, "miller".bytes, ", ".bytes, "abcdefghijklmnop".bytes])
     == concat([[u8(0x84)], "mill", [u8(0xc2)], "er", "\u{2}, ", [u8(0x8f), 1], "abcdefghijklmnop"])
