@@ -1,28 +1,24 @@
-// An archive holds any number of newsletters, which share one vocabulary and one split.
+// An archive holds any number of newsletters, which share one vocabulary and one split. It's made
+// of parts, which are read a few at a time and never all held in memory.
 //
-//   9 bytes   "NEWSPACK" and a zero, so that no typed text is taken for an archive
-//   1 byte    the format's version, 1
-//   1 byte    the number of stoppers, less one
-//   ...       the vocabulary (see vocabulary.stet)
-//   varint    the number of newsletters, and for each:
-//               its name, in UTF-8, after a varint of its size
-//               a varint of the size of its text
-//               its coded text, after a varint of its size
-//               for each whole block of 1,024 coded bytes, a varint of how many lines end there
-//   4 bytes   the CRC-32C of all the above, lowest byte first
+//   the header   "NEWSPACK" and a zero, so that no typed text is taken for an archive, and then
+//                the format's version, 2
+//   each page of the vocabulary (see vocabulary.stet)
+//   each newsletter (see newsletters.stet)
+//   the index of those parts (see index.stet)
+//
+// In every version, the last 4 bytes are the CRC-32C of all the others.
+import cores
 import crc
-import cursor
-import leb128
-import ./breaks { Breaks }
-import ./coding
-import ./dense { Split }
+import io
+import ./first_version
+import ./index { Index, ending_size }
 import ./names { Name }
-import ./ranking { Ranking }
-import ./tally { Tally }
+import ./newsletters { Newsletter }
 import ./vocabulary { Vocabulary }
 
 pub const signature = "NEWSPACK\u{0}"
-const version = 1
+pub const header = "{signature}\u{2}"
 
 pub table Problem | message: Str {
   not_an_archive  | "it isn't an archive of newsletters"
@@ -30,107 +26,164 @@ pub table Problem | message: Str {
   damaged         | "it's damaged or incomplete"
 }
 
-// Collects newsletters. No code can be chosen until they've all been counted.
-pub type Packer { tally: Tally, drafts: List<Draft> }
-type Draft { name: Name, text_size: Size, tokens: tally.Span }
+type Source = file(io.File) | memory(List<u8>)
 
-pub fn Packer.new() -> Packer { Packer { tally: Tally(), drafts: [] } }
-
-pub fn Packer.add(edit self, name: Name, text: [u8]) {
-  @drafts.push(Draft { name, text_size: text.size, tokens: @tally.add(text) })
+// Only the index has been checked when an archive is opened. A command has to `scan` it before it
+// prints or saves anything.
+pub type Archive {
+  source: Source,
+  pub readonly size: Size,
+  pub readonly index: Index,
+  // Whether tokens are in the order that ranking.stet gives them, as they weren't in version 1.
+  pub readonly is_sorted: Bool = true,
 }
 
-// Returns the archive's bytes.
-pub fn Packer.finish(self) -> List<u8> {
-  Ranking { split, ids: ranked_ids } = ranking.of(@tally)
-  var ranks = List.filled(@tally.size(), u32(0))
-  for rank, id in ranked_ids { ranks[id] = u32(rank) }
-  encoder = coding.Encoder(split, ranks)
+pub fn open(path: Path) -> Archive {
+  file = io.open(path)
+  stat = file.stat()
 
-  var out = concat([signature, [u8(version), u8(split - 1)]])
-  leb128.put(edit out, u64(ranked_ids.size))
-  start = out.size
-  vocabulary.write(ranked_ids.map(id => @tally.spelling(id)), edit out)
-  var words = Vocabulary(ranked_ids.size)
-  _ = words.read(out[start..], ranked_ids.size) catch _ { panic("it was just written") }
-  line_breaks = Breaks(split, words.size, words.breaks())
-  leb128.put(edit out, u64(@drafts.size))
-  for draft in @drafts {
-    cursor.put_length_prefixed(edit out, draft.name)
-    leb128.put(edit out, u64(draft.text_size))
-    var coded = List<u8>()
-    encoder.encode(@tally.ids_in(draft.tokens), edit coded)
-    cursor.put_length_prefixed(edit out, coded)
-    counts = line_breaks.count_by_block(coded) catch _ { panic("the codes were just made") }
-    for newlines in counts { leb128.put(edit out, u64(newlines)) }
+  // A pipe can be read only once, and other versions have no index.
+  if stat.kind is not :file or file.read_exact(0, header.size) != header.bytes.list() {
+    return of_bytes(file.read_all())
   }
 
-  out.put_le32(crc.crc32c(0, out))
-  out
+  with_index(:file(file), stat.size)
 }
 
-// An archive that's been opened. Its coded texts are still the bytes that it was read from.
-pub data Archive {
-  size: Size,
-  split: Split,
-  vocabulary: Vocabulary,
-  breaks: Breaks,
-  newsletters: List<Newsletter>,
-}
-
-pub data Newsletter { name: Name, text_size: Size, coded: [u8], line_marks: List<Size> }
-
-pub fn open(bytes: [u8]) -> Archive {
+pub fn of_bytes(take bytes: List<u8>) -> Archive {
+  size = bytes.size
+  if bytes.starts_with(header) { return with_index(:memory(bytes), size) }
   if not bytes.starts_with(signature) { fail Problem.not_an_archive }
-  body = bytes[..bytes.size - 4]
+  body = bytes[..size - 4]
   if bytes.load_le32(body.size) != crc.crc32c(0, body) { fail Problem.damaged }
-  if body.get(signature.size) != version { fail Problem.unknown_version }
-  parse(body[signature.size + 1..], bytes.size) catch _ { fail Problem.damaged }
+  if body.get(signature.size) != 1 { fail Problem.unknown_version }
+  made = first_version.index_of(body, header.size) catch _ { fail Problem.damaged }
+  Archive { source: :memory(bytes), size, index: made, is_sorted: false }
 }
 
-fn parse(contents: [u8], size: Size) -> Archive {
-  var input = cursor.new(contents)
-  split = Int(input.u8()) + 1
-  count = input.varint_size()
-  var words = Vocabulary()
-  _ = input.bytes(words.read(input.rest, count))
-  if split == 256 and words.size > 256 { fail Problem.damaged }
+fn with_index(take source: Source, size: Size) -> Archive {
+  ending_start = Size.of(size - ending_size) else fail Problem.damaged
+  start = source.read(ending_start, size).load_le64(0)
+  if start > u64(ending_start) { fail Problem.damaged }
+  found = index.decode(source.read(Int(start), size), Int(start)) catch index.Invalid(_) {
+    fail Problem.damaged
+  }
 
-  var newsletters = List<Newsletter>()
-  for _ in 0..input.varint_size() { newsletters.push(parse_newsletter(edit input)) }
+  Archive { source, size, index: found }
+}
 
-  if not input.is_at_end() { fail Problem.damaged }
-  Archive {
-    size,
-    split,
-    breaks: Breaks(split, words.size, words.breaks()),
-    vocabulary: words,
-    newsletters,
+fn Source.read(self, start: Size, end: Size) -> List<u8> {
+  match self {
+    :file(file) => file.read_exact(start, end - start) else fail Problem.damaged
+    :memory(bytes) => bytes[start..end].list()
   }
 }
 
-fn parse_newsletter(edit input: cursor.Cursor) -> Newsletter {
-  path = input.length_prefixed().utf8() else fail Problem.damaged
-  name = Name.of(path) else fail Problem.damaged
-  text_size = input.varint_size()
-  coded = input.length_prefixed()
-  var line_marks: List<Size> = [0]
-  for block in 0..coded.size / breaks.block_size {
-    newlines = line_marks[block] + input.varint_size()
-    if newlines > text_size { fail Problem.damaged }
-    line_marks.push(newlines)
+// Returns the bytes of the parts `first..end`. They're checked each time, in case the file changes.
+fn Archive.read_parts(self, first: Size, end: Size) -> List<u8> {
+  bytes = @source.read(@index.start_of(first), @index.start_of(end))
+  if not @index.is_intact(first, end, bytes) { fail Problem.damaged }
+  bytes
+}
+
+// Given the bytes of the parts from `first` on, returns those of one of them.
+inline fn Archive.part_in(self, bytes: [u8], first: Size, part: Size) -> [u8] {
+  from bytes
+
+  offset = @index.start_of(first)
+  bytes[@index.start_of(part) - offset..@index.start_of(part + 1) - offset]
+}
+
+// Divides the parts `first..end` into runs of at most `max_bytes`, or else of one part.
+fn Archive.runs(self, first: Size, end: Size, max_bytes: Size) -> List<(Size, Size)> {
+  var runs = List<(Size, Size)>(), start = first
+  for part in first + 1..=end {
+    if part == end or @index.start_of(part + 1) - @index.start_of(start) > max_bytes {
+      runs.push((start, part))
+      start = part
+    }
   }
 
-  Newsletter { name, text_size, coded, line_marks }
+  runs
 }
 
-pub fn Archive.text_of(self, newsletter: Newsletter) -> List<u8> {
-  text = coding.decode(@split, @vocabulary, newsletter.coded) catch _ { fail Problem.damaged }
-  if text.size != newsletter.text_size { fail Problem.damaged }
-  text
+// This much is read at a time, which stays in the processor's cache while it's checked and
+// searched.
+const read_size = 64 * 1024
+
+// A core takes this much of a scan at a time. A small archive is done sooner than cores can start.
+const share_size = 512 * 1024
+const min_size_to_share = 4 << 20
+
+// Checks every byte of the archive, and passes its newsletters to `visit` a few at a time, on
+// several cores. Returns all the results in order.
+pub fn Archive.scan<R: Copy + Owned, E: Copy>(
+  self,
+  visit: concurrent fn([Newsletter]) -> List<R> fails E,
+) -> List<R> {
+  first_newsletter = 1 + @index.page_count()
+  shares = @runs(0, @index.part_count(), if @size < min_size_to_share { @size } else { share_size })
+  results = cores.map(shares, share => {
+    var found = List<R>()
+    for (first, end) in @runs(share.0, share.1, read_size) {
+      bytes = @read_parts(first, end)
+      var batch = List<Newsletter>()
+      for part in max(first, first_newsletter)..end {
+        batch.push(newsletters.parse(part - first_newsletter, @part_in(bytes, first, part)))
+      }
+
+      found.append(visit(batch))
+    }
+
+    found
+  })
+
+  results.flatten()
 }
 
-// Returns the rank whose code starts at `at` in a newsletter's coded text, and where the code ends.
-pub inline fn Archive.decode_at(self, coded: [u8], at: Size) -> (Size, Size) {
-  dense.decode(@split, @vocabulary.size, coded, at) else fail Problem.damaged
+// What an archive says about a newsletter, apart from its text.
+pub data Listing { number: Size, name: Name, text_size: Size, coded_size: Size }
+
+// Checks every byte of the archive, and lists the newsletters whose names are wanted.
+pub fn Archive.list(self, is_wanted: concurrent fn(Str) -> Bool) -> List<Listing> {
+  @scan(batch => batch.filter_map(newsletter => {
+    Newsletter { number, name, text_size, coded, .. } = newsletter
+    if is_wanted(name) {
+      Listing { number, name: Name(name), text_size, coded_size: coded.size }
+    } else {
+      none
+    }
+  }))
+}
+
+pub fn Archive.check(self) { _ = @list(_ => false) }
+
+// Reads a newsletter again, by the number that it had in a scan.
+pub fn Archive.with_newsletter<T: Owned, E>(
+  self,
+  number: Size,
+  use: fn(Newsletter) -> T fails E,
+) -> T {
+  part = 1 + @index.page_count() + number
+  bytes = @read_parts(part, part + 1)
+  use(newsletters.parse(number, bytes))
+}
+
+// Adds the tokens of the pages `first_page..end_page` to `words`.
+pub fn Archive.read_pages(self, first_page: Size, end_page: Size, edit words: Vocabulary) {
+  for (first, end) in @runs(1 + first_page, 1 + end_page, read_size) {
+    bytes = @read_parts(first, end)
+    for part in first..end {
+      count = min(@index.token_count - (part - 1) * @index.page_size, @index.page_size)
+      _ = words.read(@part_in(bytes, first, part), count) catch _ { fail Problem.damaged }
+    }
+  }
+}
+
+// Returns at least the first `count` tokens, or all that there are.
+pub fn Archive.first_tokens(self, count: Size) -> Vocabulary {
+  pages = min(count, @index.token_count).ceil_div(@index.page_size)
+  var words = Vocabulary(min(pages * @index.page_size, @index.token_count))
+  @read_pages(0, pages, edit words)
+  words
 }

@@ -1,6 +1,6 @@
 // Turns whole texts into codes and back. These loops do what `dense.encode` and `dense.decode` do,
 // without a branch on the size of each code, which a processor can't predict.
-import ./dense { BadCode, Split }
+import ./dense { Split }
 import ./tally
 import ./vocabulary { Vocabulary, slot_size }
 
@@ -57,22 +57,6 @@ pub fn Encoder.encode(self, ids: tally.Ids, edit out: List<u8>) {
 
     out.extend(buffer[..at])
   }
-}
-
-// Returns the text that the codes stand for, with the spaces between its words put back.
-pub fn decode(split: Split, words: Vocabulary, coded: [u8]) -> List<u8> {
-  var out = List<u8>(), decoder = Decoder(split), at: Size = 0
-  out.reserve(4 * coded.size)
-  while at < coded.size {
-    at = decoder.decode_run(words, coded, at, edit out)
-    if at < coded.size {
-      (rank, end) = dense.decode(split, words.size, coded, at) else fail BadCode {}
-      decoder.put(words.spelling(rank), words.is_word(rank), edit out)
-      at = end
-    }
-  }
-
-  out
 }
 
 // Codes are decoded this many bytes at a time, into a buffer that has room for any short tokens.

@@ -1,8 +1,23 @@
+import ./dense { BadCode }
 import ./samples { vocabulary_of }
 
 const word_count = 3000
 const words: List<Text> = List.filled_by(word_count, n => "w{n}")
 const numbered: Vocabulary = vocabulary_of(words.map(word => word.bytes))
+
+// Decodes as a speller does, with the proved decoder for what the fast one leaves.
+fn decode(split: Split, known: Vocabulary, coded: [u8]) -> List<u8> {
+  var out = List<u8>(), decoder = Decoder(split)
+  var at = decoder.decode_run(known, coded, 0, edit out)
+  while at < coded.size {
+    (rank, end) = dense.decode(split, known.size, coded, at) else fail BadCode {}
+    expect known.spelling(rank).size >= slot_size
+    decoder.put(known.spelling(rank), known.is_word(rank), edit out)
+    at = decoder.decode_run(known, coded, end, edit out)
+  }
+
+  out
+}
 
 fn encoded(split: Split, ranks: [u32], short: [u16], escaped: [u32]) -> List<u8> {
   var out = List<u8>()

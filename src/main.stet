@@ -4,9 +4,11 @@ import io
 import system
 import ./archive { Archive }
 import ./names { Name }
+import ./packer { Packer }
 import ./phrases { Phrase }
 import ./refusals { Refusal }
 import ./search
+import ./spelling { Speller }
 import ./summary
 import ./unpacking
 
@@ -49,9 +51,9 @@ fn pack(files: [cli.File], out: Path) {
   }
 
   check_replaceable(out, files)
-  var packer = archive.Packer()
-  for i, file in files { packer.add(stored_names[i], io.read(file.path())) }
-  io.save(out, packer.finish())
+  var packing = Packer()
+  for i, file in files { packing.add(stored_names[i], io.read(file.path())) }
+  io.save(out, packing.finish())
 }
 
 fn name_for(file: cli.File) -> Name {
@@ -74,8 +76,11 @@ fn check_replaceable(out: Path, inputs: [cli.File]) {
 
 // Returns whether there was a match.
 fn print_matches(opened: Archive, text: Str, options: Search) -> Bool {
-  phrase = Phrase.parse(system.raw_name_bytes(text))
-    else fail Refusal { message: "the phrase needs at least one letter or digit" }
+  phrase = Phrase.parse(system.raw_name_bytes(text)) else {
+    opened.check()
+    fail Refusal { message: "the phrase needs at least one letter or digit" }
+  }
+
   var is_found = false
   io.with_stdout(add => {
     if options.count {
@@ -91,28 +96,23 @@ fn print_matches(opened: Archive, text: Str, options: Search) -> Bool {
 }
 
 fn show(opened: Archive, name: Str) {
-  newsletter = opened.newsletters.first_where(each_one => each_one.name == name)
+  [listing, ..] = opened.list(other => other == name)
     else fail Refusal { message: "the archive has no newsletter named {name}" }
-  text = opened.text_of(newsletter)
+  common = spelling.common_tokens(opened, listing.coded_size)
+  var speller = Speller(opened, common)
+  text = opened.with_newsletter(listing.number, newsletter => speller.text_of(newsletter))
   io.with_stdout(add => add(text))
-}
-
-fn with_archive<T: Owned, E>(file: cli.File, use: fn(Archive) -> T fails E) -> T {
-  bytes = io.read(file.path())
-  use(archive.open(bytes))
 }
 
 fn run(command: Command) -> u8 {
   match command {
     :pack(files, options) => pack(files, options.out.path())
     :search(file, phrase, options) => {
-      is_found = with_archive(file, opened => print_matches(opened, phrase, options))
-      if not is_found { return not_found_code }
+      if not print_matches(archive.open(file.path()), phrase, options) { return not_found_code }
     }
-    :unpack(file, options) =>
-      with_archive(file, opened => unpacking.unpack(opened, options.into.path()))
-    :show(file, name) => with_archive(file, opened => show(opened, name))
-    :info(file) => with_archive(file, opened => io.with_stdout(add => add(summary.of(opened))))
+    :unpack(file, options) => unpacking.unpack(archive.open(file.path()), options.into.path())
+    :show(file, name) => show(archive.open(file.path()), name)
+    :info(file) => io.with_stdout(add => add(summary.of(archive.open(file.path()))))
   }
 
   0

@@ -3,6 +3,7 @@ import server/scenarios {
   CommandResult, check_all_or_nothing, check_concurrent, read_file, read_file_bytes, run_command,
   write_file,
 }
+import ./samples
 
 const may = "Village News\n\nThe old mill is for sale.\nMr. Smith's  bid was £500.\n"
 const june = "The millpond froze.\r\nNobody bought the old mill"
@@ -99,6 +100,36 @@ test "a damaged archive is refused before anything is unpacked" with scenarios {
   })
 }
 
+test "every command refuses an archive that's damaged in a part that it has no use for"
+    with scenarios {
+  with_archive_of_two(() => {
+    var bytes = read_file_bytes("news.pack") else panic("it was just packed")
+    bytes[bytes.find_bytes("june.txt") else panic("its name is there")] = 'J'
+    write_file("bad.pack", bytes)
+    for arguments in [
+      "search bad.pack Smith",
+      "search bad.pack -c Smith",
+      "search bad.pack nowhere",
+      "search bad.pack ...",
+      "show bad.pack 1947/may.txt",
+      "info bad.pack",
+      "unpack bad.pack --into out",
+    ] {
+      expect run_command(arguments) == refused("can't use the archive: it's damaged or incomplete")
+    }
+  })
+}
+
+test "an archive that the first version packed can still be used" with scenarios {
+  with_archive_of_two(() => {
+    write_file("old.pack", samples.packed_as_first_version([may.bytes.list(), june.bytes.list()]))
+    expect run_command("search old.pack 'Mr. Smith'").stdout == "0:4:Mr. Smith's  bid was £500.\n"
+    expect run_command("show old.pack 1") == CommandResult { stdout: june }
+    expect run_command("unpack old.pack --into out") == CommandResult {}
+    expect read_file("out/0") == may and read_file("out/1") == june
+  })
+}
+
 test "search prints the lines that have the phrase, or counts its matches" with scenarios {
   with_archive_of_two(() => {
     expect run_command("search news.pack 'old mill'") == CommandResult {
@@ -143,7 +174,7 @@ test "info lists the newsletters, and says how they're coded" with scenarios {
 
       vocabulary: 26 words and separators
       split:      26 byte values end a code, and 230 continue one
-      archive:    179 bytes
+      archive:    243 bytes
 
       """
     expect run_command("info news.pack") == CommandResult { stdout: expected }

@@ -3,8 +3,8 @@
 // From its first word to its last, a match has exactly the phrase's tokens, and so their codes.
 // Punctuation at either end may be just part of a separator, as the "." of "Mr." is in "Mr. Smith",
 // so that's compared with the spelling of the next token along.
-import ./archive { Archive }
 import ./dense
+import ./spelling { Speller }
 import ./tokens
 
 // `core` has the tokens from the first word to the last. `lead` and `tail` are what's around them.
@@ -31,24 +31,25 @@ pub fn Phrase.parse(text: [u8]) -> Phrase? {
 }
 
 // A phrase, and the codes that its core has in one archive.
-pub type Query { pub readonly phrase: Phrase, codes: List<u8> }
+pub type Query { pub readonly phrase: Phrase, split: dense.Split, codes: List<u8> }
 
 // Returns none if the core has a token that the archive doesn't, so that it can't be found there.
-pub fn Phrase.encode(self, packed: Archive) -> Query? {
-  ranks = try packed.vocabulary.ranks_of(@core)
-  Query { phrase: self, codes: ranks.flat_map(rank => dense.encode(packed.split, rank)) }
+pub fn Phrase.encode(self, edit speller: Speller) -> Query? {
+  ranks = try speller.ranks_of(@core)
+  split = speller.packed.index.split
+  Query { phrase: self, split, codes: ranks.flat_map(rank => dense.encode(split, rank)) }
 }
 
 // Returns where the first word's code is in each match, in order, even if matches overlap.
-pub fn Query.matches(self, packed: Archive, coded: [u8]) -> List<Size> {
+pub fn Query.matches(self, edit speller: Speller, coded: [u8]) -> List<Size> {
   claim if succeeds {
-    every at in result { dense.is_match(packed.split, coded, @codes, at) }
+    every at in result { dense.is_match(@split, coded, @codes, at) }
   }
 
   var found = List<Size>(), from: Size = 0
-  while dense.find(packed.split, coded, @codes, from) is some(at) {
-    if has_before(packed, coded, at, @phrase.lead)
-        and has_after(packed, coded, at + @codes.size, @phrase.tail) {
+  while dense.find(@split, coded, @codes, from) is some(at) {
+    if has_before(edit speller, coded, at, @phrase.lead)
+        and has_after(edit speller, coded, at + @codes.size, @phrase.tail) {
       found.push(at)
     }
 
@@ -58,22 +59,33 @@ pub fn Query.matches(self, packed: Archive, coded: [u8]) -> List<Size> {
   found
 }
 
-fn has_before(packed: Archive, coded: [u8], word_start: Size, lead: [u8]) -> Bool {
+inline fn has_before(edit speller: Speller, coded: [u8], word_start: Size, lead: [u8]) -> Bool {
   if lead.is_empty() { return true }
   if word_start == 0 { return false }
-  separator = separator_at(packed, coded, dense.code_start(packed.split, coded, word_start - 1))
+  rank = fetch_at(
+    edit speller,
+    coded,
+    dense.code_start(speller.packed.index.split, coded, word_start - 1),
+  )
+  separator = separator_for(speller.token(rank))
   separator.ends_with(lead) and tokens.is_between_characters(separator, separator.size - lead.size)
 }
 
-fn has_after(packed: Archive, coded: [u8], word_end: Size, tail: [u8]) -> Bool {
+inline fn has_after(edit speller: Speller, coded: [u8], word_end: Size, tail: [u8]) -> Bool {
   if tail.is_empty() { return true }
   if word_end == coded.size { return false }
-  separator = separator_at(packed, coded, word_end)
+  rank = fetch_at(edit speller, coded, word_end)
+  separator = separator_for(speller.token(rank))
   separator.starts_with(tail) and tokens.is_between_characters(separator, tail.size)
 }
 
-// Given the code next to a word's, returns the separator on that side of the word.
-fn separator_at(packed: Archive, coded: [u8], at: Size) -> [u8] {
-  (rank, _) = packed.decode_at(coded, at)
-  if packed.vocabulary.is_word(rank) { " ".bytes } else { packed.vocabulary.spelling(rank) }
+fn fetch_at(edit speller: Speller, coded: [u8], at: Size) -> Size {
+  (rank, _) = speller.decode_at(coded, at)
+  speller.fetch(rank)
+  rank
+}
+
+// Given the token next to a word, returns the separator on that side of the word.
+fn separator_for(neighbor: spelling.Token) -> [u8] {
+  if neighbor.is_word { " ".bytes } else { neighbor.spelling }
 }

@@ -1,21 +1,22 @@
-import ./coding
+import ./newsletters { Newsletter }
 import ./plain
 import ./samples
 
 // Returns the offset of each match in the text, which it gets by unpacking all that's before it.
-fn found_in(packed: Archive, text: [u8]) -> List<Int>? {
+fn found_in(newsletter: Newsletter, edit speller: Speller, text: [u8]) -> List<Int>? {
   phrase = try Phrase.parse(text)
-  query = phrase.encode(packed) else return List<Int>()
-  coded = packed.newsletters[0].coded
-  query.matches(packed, coded).map(at => {
-    through_core = coding.decode(packed.split, packed.vocabulary, coded[..at + query.codes.size])
+  query = phrase.encode(edit speller) else return List<Int>()
+  query.matches(edit speller, newsletter.coded).map(at => {
+    var through_core = List<u8>()
+    speller.spell(newsletter.coded[..at + query.codes.size], edit through_core)
     through_core.size + phrase.tail.size - text.size
   })
 }
 
 fn found(text: [u8], phrase: [u8]) -> List<Int>? {
-  bytes = samples.packed([text.list()])
-  found_in(archive.open(bytes), phrase)
+  samples.with_first(samples.packed([text.list()]), (newsletter, edit speller) => {
+    found_in(newsletter, edit speller, phrase)
+  })
 }
 
 test "only whole words match, spelled and spaced the same" {
@@ -63,16 +64,17 @@ test "any phrase is found where a search of the original finds it" (
 
 test "a word whose code ends a longer code is found only where it is" {
   text = samples.many_words(400)
-  bytes = samples.packed([text])
-  packed = archive.open(bytes)
   var false_starts = 0
-  for number in 0..400 by 10 {
-    word = "w{number}"
-    expected = plain.matches(text, word)
-    expect found_in(packed, word) == expected
-    query = (Phrase.parse(word) else panic("it's a word")).encode(packed) else panic("it's there")
-    false_starts += packed.newsletters[0].coded.find_all_bytes(query.codes).size - expected.size
-  }
+  samples.with_first(samples.packed([text]), (newsletter, edit speller) => {
+    for number in 0..400 by 10 {
+      word = "w{number}"
+      expected = plain.matches(text, word)
+      expect found_in(newsletter, edit speller, word) == expected
+      phrase = Phrase.parse(word) else panic("it's a word")
+      query = phrase.encode(edit speller) else panic("it's there")
+      false_starts += newsletter.coded.find_all_bytes(query.codes).size - expected.size
+    }
+  })
 
   expect false_starts > 0
 }

@@ -1,42 +1,88 @@
 // What the search command prints: the lines that have a match, in the form that grep uses.
 import system
-import ./archive { Archive, Newsletter }
+import ./archive { Archive }
 import ./lines
+import ./newsletters { Newsletter }
 import ./phrases { Phrase, Query }
+import ./spelling { Speller }
 
 // The lines from `start` up to but not including `end`.
 type Run { start: Size, end: Size }
 
+// A newsletter that has matches.
+type Hit { number: Size, matches: Size }
+
+// A line of prose has about this many bytes of codes.
+const usual_line_size = 20
+
 pub fn count(packed: Archive, phrase: Phrase) -> Int {
-  query = phrase.encode(packed) else return 0
-  packed.newsletters.sum(newsletter => query.matches(packed, newsletter.coded).size)
+  (_, hits) = find(packed, phrase) else return 0
+  hits.sum(hit => hit.matches)
+}
+
+// Checks the whole archive as it goes. Returns none if the phrase has a token that's nowhere.
+fn find(packed: Archive, phrase: Phrase) -> (Query, List<Hit>)? {
+  common = spelling.common_tokens(packed, 0)
+  var looking_up = Speller(packed, common)
+  query = phrase.encode(edit looking_up) else {
+    packed.check()
+    return none
+  }
+
+  hits = packed.scan(batch => {
+    var speller = Speller(packed, common), found = List<Hit>()
+    for newsletter in batch {
+      matches = query.matches(edit speller, newsletter.coded).size
+      if matches > 0 { found.push(Hit { number: newsletter.number, matches }) }
+    }
+
+    found
+  })
+
+  (query, hits)
 }
 
 // Passes `add` each line that a match touches, and `context` more lines on each side. Returns
 // whether there was a match.
 pub fn report<E>(packed: Archive, phrase: Phrase, context: Size, add: fn([u8]) fails E) -> Bool {
-  query = phrase.encode(packed) else return false
-  var has_printed = false, row = List<u8>()
-  for newsletter in packed.newsletters {
-    runs = matched_lines(packed, newsletter, query)
-    name = system.raw_name_bytes(newsletter.name)
-    var reader = lines.Reader(packed, newsletter), shown_end = 0
-    for i, run in runs {
-      start = max(run.start - context, shown_end)
-      if context > 0 and has_printed and (i == 0 or start > shown_end) { add("--\n") }
-      has_printed = true
-      shown_end = run.end + context
-      if runs.get(i + 1) is some(next) { shown_end = min(shown_end, next.start) }
-      for number in start..shown_end {
-        start_row(edit row, name, number, is_match: run.start <= number < run.end)
-        if not reader.read_line(number, edit row) { break }
-        row.push('\n')
-        add(row)
-      }
-    }
+  (query, hits) = find(packed, phrase) else return false
+  if hits.is_empty() { return false }
+  lines_shown = i128(hits.sum(hit => hit.matches)) * (1 + 2 * context)
+  common =
+    spelling.common_tokens(packed, Int(min(lines_shown * usual_line_size, i128(packed.size))))
+  var speller = Speller(packed, common)
+  for i, hit in hits {
+    if context > 0 and i > 0 { add("--\n") }
+    packed.with_newsletter(hit.number, newsletter => {
+      report_one(newsletter, query, context, edit speller, add)
+    })
   }
 
-  has_printed
+  true
+}
+
+fn report_one<E>(
+  newsletter: Newsletter,
+  query: Query,
+  context: Size,
+  edit speller: Speller,
+  add: fn([u8]) fails E,
+) {
+  runs = matched_lines(newsletter, query, edit speller)
+  name = system.raw_name_bytes(newsletter.name)
+  var reader = lines.Reader(speller.packed, newsletter), shown_end = 0, row = List<u8>()
+  for i, run in runs {
+    start = max(run.start - context, shown_end)
+    if context > 0 and i > 0 and start > shown_end { add("--\n") }
+    shown_end = run.end + context
+    if runs.get(i + 1) is some(next) { shown_end = min(shown_end, next.start) }
+    for number in start..shown_end {
+      start_row(edit row, name, number, is_match: run.start <= number < run.end)
+      if not reader.read_line(number, edit speller, edit row) { break }
+      row.push('\n')
+      add(row)
+    }
+  }
 }
 
 fn start_row(edit row: List<u8>, name: [u8], number: Size, is_match: Bool) {
@@ -49,13 +95,13 @@ fn start_row(edit row: List<u8>, name: [u8], number: Size, is_match: Bool) {
 }
 
 // Returns the lines that matches touch, as runs that are in order and apart.
-fn matched_lines(packed: Archive, newsletter: Newsletter, query: Query) -> List<Run> {
+fn matched_lines(newsletter: Newsletter, query: Query, edit speller: Speller) -> List<Run> {
   text = query.phrase.text[..]
   lines_before_first_word = query.phrase.lead.count(byte => byte == '\n')
   lines_touched = 1 + text[..text.size - 1].count(byte => byte == '\n')
 
-  var runs = List<Run>(), reader = lines.Reader(packed, newsletter)
-  for at in query.matches(packed, newsletter.coded) {
+  var runs = List<Run>(), reader = lines.Reader(speller.packed, newsletter)
+  for at in query.matches(edit speller, newsletter.coded) {
     start = reader.skip_to_code(at) - lines_before_first_word
     end = start + lines_touched
     if start < 0 or end > newsletter.text_size { fail archive.Problem.damaged }

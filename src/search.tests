@@ -1,10 +1,10 @@
 import ./plain
-import ./samples
+import ./samples { Version }
 
 fn reported(bytes: [u8], phrase: [u8], context: Size) -> List<u8> {
   wanted = Phrase.parse(phrase) else panic("each test's phrase has a word")
   var out = List<u8>()
-  is_found = report(archive.open(bytes), wanted, context, row => out.extend(row))
+  is_found = report(archive.of_bytes(bytes), wanted, context, row => out.extend(row))
   expect is_found == (out.size > 0)
   out
 }
@@ -61,10 +61,10 @@ test "the report is that of a search of the originals" (
   edges =
     [lead, tail].map(edge => if edge is some(piece) { plain.text_of([piece]) } else { List<u8>() })
   phrase = concat([edges[0], "a", edges[1]])
-  bytes = samples.packed(texts)
+  bytes = samples.packed_as(each(Version.all), texts)
   expect reported(bytes, phrase, Int(context) % 3)
     == reported_plainly(texts, phrase, Int(context) % 3)
-  expect count(archive.open(bytes), Phrase.parse(phrase) else panic("it has a word"))
+  expect count(archive.of_bytes(bytes), Phrase.parse(phrase) else panic("it has a word"))
     == texts.sum(text => plain.matches(text, phrase).size)
 }
 
@@ -72,21 +72,23 @@ test "line numbers are right in texts of many blocks" {
   texts = [samples.many_words(900), samples.many_words(500)].list()
   phrase = each("w0", "w499", "w899 w1.", ".\nw400")
   expected = reported_plainly(texts, phrase, 2)
-  expect expected.size > 0 and reported(samples.packed(texts), phrase, 2) == expected
+  expect expected.size > 0
+    and reported(samples.packed_as(each(Version.all), texts), phrase, 2) == expected
 }
 
 // A checksum stops accidents, but anyone can work one out for bytes that they've changed.
 test "a forged archive can't crash a search or an unpacking" (changes: List<(u16, u8)>) {
-  var bytes = samples.packed([concat(["a b.\n".repeat(400), "Llanfairpwllgwyngyll a"]), []])
-  for (distance, byte) in changes.first_items(3) {
-    // The ends of the archive have everything but plain codes.
-    bytes[(Int(distance) % 80 - 30).floor_mod(bytes.size)] = byte
-  }
+  texts = [concat(["a b.\n".repeat(400), "Llanfairpwllgwyngyll a"]), []].list()
+  bytes = samples.packed_as(each(Version.all), texts)
 
-  forged = samples.resealed(bytes)
-  packed = archive.open(forged) catch _ { return }
-  for newsletter in packed.newsletters {
-    _ = packed.text_of(newsletter) catch _ { List<u8>() }
+  // The ends of the archive have everything but plain codes.
+  forged = samples.forged(bytes, changes.first_items(3).map(((distance, byte)) => {
+    (Size((Int(distance) % 140 - 90).floor_mod(bytes.size)), byte)
+  }))
+
+  packed = archive.of_bytes(forged) catch _ { return }
+  for listing in packed.list(_ => true) catch _ { return } {
+    _ = samples.text_of(packed, listing.number) catch _ { List<u8>() }
   }
 
   _ = reported(forged, ".\na b.", 1) catch _ { List<u8>() }

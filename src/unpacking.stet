@@ -2,9 +2,11 @@
 import cores
 import file_changes
 import io
-import ./archive { Archive, Newsletter }
+import ./archive { Archive, Listing }
 import ./names { Name }
 import ./refusals { Refusal }
+import ./spelling { Speller }
+import ./vocabulary { Vocabulary }
 
 // Each writer keeps up to 200 files open, and a program is often allowed only 1,024.
 const max_writers = 4
@@ -27,18 +29,21 @@ pub fn unpack(opened: Archive, into: Path) {
   ]
   claim before file_changes.SaveBatch.stage(_, _, _, options, _) { options.overwrite is :nothing }
 
+  all = opened.list(_ => true)
+  words = opened.first_tokens(opened.index.token_count)
   folder = io.Folder.open_or_create(into)
   _lock = folder.lock()  // Two runs would otherwise find each other's half-saved files in the way.
 
   // From the first name that's taken on, they go one at a time, so as to stop at the right one.
-  all = opened.newsletters[..]
   var saved = all.find_where(newsletter => not is_free(folder, newsletter.name)) else all.size
-  _ = save_together(opened, all[..saved], folder) catch e {
+  _ = save_together(opened, words, all[..saved], folder) catch e {
     if e is not io.Error { reason: :exists | :too_many, .. } { fail e }
     saved = 0
   }
 
-  for newsletter in all[saved..] { restore(folder, newsletter.name, opened.text_of(newsletter)) }
+  for newsletter in all[saved..] {
+    restore(folder, newsletter.name, text_of(opened, words, newsletter))
+  }
 }
 
 // If the name can't be looked up, saving to it will say why.
@@ -47,7 +52,7 @@ fn is_free(folder: io.Folder, name: Name) -> Bool {
 }
 
 // Saves new files in batches that share their syncs.
-fn save_together(opened: Archive, newsletters: [Newsletter], folder: io.Folder) {
+fn save_together(opened: Archive, words: Vocabulary, newsletters: [Listing], folder: io.Folder) {
   var folders = Set.of([Text("")])
   for newsletter in newsletters {
     parent = parent_of(newsletter.name)
@@ -61,15 +66,15 @@ fn save_together(opened: Archive, newsletters: [Newsletter], folder: io.Folder) 
 
   folder.sync_all(folders.keys())
   share = max(newsletters.size.ceil_div(max_writers), min_files_per_writer)
-  _ = cores.map(newsletters.chunks(share).list(), part => save_batch(opened, part, folder))
+  _ = cores.map(newsletters.chunks(share).list(), part => save_batch(opened, words, part, folder))
 }
 
-fn save_batch(opened: Archive, newsletters: [Newsletter], folder: io.Folder) {
+fn save_batch(opened: Archive, words: Vocabulary, newsletters: [Listing], folder: io.Folder) {
   file_changes.save_many((edit batch) => {
     for siblings in newsletters.chunks_by(newsletter => parent_of(newsletter.name)) {
       match parent_of(siblings[0].name) {
-        "" => stage(opened, siblings, folder, edit batch)
-        parent => stage(opened, siblings, folder.subfolder(parent), edit batch)
+        "" => stage(opened, words, siblings, folder, edit batch)
+        parent => stage(opened, words, siblings, folder.subfolder(parent), edit batch)
       }
     }
   })
@@ -77,16 +82,22 @@ fn save_batch(opened: Archive, newsletters: [Newsletter], folder: io.Folder) {
 
 fn stage(
   opened: Archive,
-  siblings: [Newsletter],
+  words: Vocabulary,
+  siblings: [Listing],
   parent: io.Folder,
   edit batch: file_changes.SaveBatch,
 ) {
   options = file_changes.SaveOptions { mode: 0o666, overwrite: :nothing }
   for newsletter in siblings {
-    text = opened.text_of(newsletter)
+    text = text_of(opened, words, newsletter)
     name = newsletter.name.cut_last('/').1 else newsletter.name
     batch.stage(parent, name, options, add => add(text))
   }
+}
+
+fn text_of(opened: Archive, words: Vocabulary, listing: Listing) -> List<u8> {
+  var speller = Speller(opened, words)
+  opened.with_newsletter(listing.number, newsletter => speller.text_of(newsletter))
 }
 
 // A file that already has this text is accepted, so that an interrupted run can be repeated.

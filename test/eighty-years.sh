@@ -43,3 +43,13 @@ for phrase in che y chedi bachefo "che di" "di, che" "fo che che"; do
 done
 
 [ "$("$PROGRAM" search news.pack --count chedi)" -eq "$(grep -owF chedi ./*.txt | wc -l)" ]
+
+# Damage anywhere is found before anything is printed, whichever core reads that part.
+size=$(wc -c < news.pack)
+for at in 100 100000 $((size / 2)) $((size - 30000)) $((size - 1000)); do
+  cp news.pack damaged.pack
+  printf 'damage' | dd of=damaged.pack bs=1 seek="$at" conv=notrunc 2> /dev/null
+  code=0
+  "$PROGRAM" search damaged.pack che > found 2> /dev/null || code=$?
+  [ "$code" -eq 2 ] && [ ! -s found ] || { echo "damage at $at was missed"; exit 1; }
+done

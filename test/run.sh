@@ -16,6 +16,9 @@ printf 'caf\351 \000\377' > "news/$(printf 'caf\351').txt"
 "$PROGRAM" unpack news.pack --into restored
 diff -r news restored/news
 
+# An archive can come through a pipe.
+cat news.pack | "$PROGRAM" show /dev/stdin news/1947/may.txt | cmp - news/1947/may.txt
+
 # A link that's been planted in the folder isn't followed out of it.
 mkdir trap elsewhere
 ln -s ../elsewhere trap/news
