@@ -7,56 +7,78 @@ import ./vocabulary { Vocabulary, slot_size }
 // Long texts are coded in blocks of this many tokens.
 const block_size = 1024
 
-// The code of each token id. A code of up to 7 bytes has its size in the top byte. A longer one
-// has a 0 there, and its rank below.
-pub type Encoder { split: Split, codes: List<u64> }
-
-// `ranks` has the rank of each id.
-pub fn Encoder.new(split: Split, ranks: [u32]) -> Encoder {
-  var codes = ranks.map(rank => packed_code(split, rank))
-  if edit codes.get(tally.escape) is some(code) { code = 0 }
-  Encoder { split, codes }
-}
-
-inline fn packed_code(split: Split, rank: u32) -> u64 {
-  (stoppers, continuers) = (u32(split), u32(256 - split))
-  var code = u64(rank % stoppers), size = u64(1), number = rank / stoppers
-  while number > 0 {
-    if size == 7 { return u64(rank) }
-    code = (code << 8) | u64(stoppers + (number - 1) % continuers)
-    number = (number - 1) / continuers
-    size += 1
+// Returns the codes of up to 3 bytes among the first `count`, each with its size in the top byte.
+pub fn short_codes(split: Split, count: Size) -> List<u32> {
+  var codes = List<u32>()
+  codes.reserve(count + split)
+  for first in 0..count by split {
+    code = dense.encode(split, first)
+    if code.size > 3 { break }
+    shape = u32(code.load_le64_padded()) | (u32(code.size) << 24)
+    for stopper in 0..split { codes.push(shape | (u32(stopper) << (8 * (code.size - 1)))) }
   }
 
-  code | (size << 56)
+  codes
 }
+
+// The rank of each token id, and its short code, or 0 if it has none.
+pub type Encoder { split: Split, ranks: List<u32>, codes: List<u32> }
+
+pub fn Encoder.new(split: Split, take ranks: List<u32>, codes_by_rank: [u32]) -> Encoder {
+  var codes = ranks.map(rank => codes_by_rank.get(rank) else 0)
+  if edit codes.get(tally.escape) is some(code) { code = 0 }
+  Encoder { split, ranks, codes }
+}
+
+// A code is stored as 4 bytes, whatever its size.
+type Buffer = [u8; 3 * block_size + 1]
 
 // Appends the codes of a text's tokens.
 pub fn Encoder.encode(self, ids: tally.Ids, edit out: List<u8>) {
-  var buffer = [u8(0); 8 * block_size], escapes = 0
+  var buffer: Buffer = [0; 3 * block_size + 1], escapes = 0
+  for id in ids.escaped.first_items(block_size) { @codes.prefetch(id) }
   for block in ids.short.chunks(block_size) {
-    var at: Size = 0
-    for id in block {
-      var code = @codes[id]
-      if code >> 56 == 0 {
-        if id == tally.escape {
-          code = @codes[ids.escaped[escapes]]
-          escapes += 1
-        }
-
-        if code >> 56 == 0 {
-          out.extend(buffer[..at])
-          out.extend(dense.encode(@split, Int(code)))
-          at = 0
-        }
+    var done: Size = 0, size: Size = 0
+    loop {
+      (done, size) = encode_run(@codes, block, done, edit buffer, size)
+      if done == block.size { break }
+      id = if block[done] == tally.escape { ids.escaped[escapes] } else { u32(block[done]) }
+      escapes += Int(block[done] == tally.escape)
+      done += 1
+      if @codes[id] != 0 {
+        buffer.store_le32(size, @codes[id])
+        size += Int(@codes[id] >> 24)
+      } else {
+        out.extend(buffer[..size])
+        out.extend(dense.encode(@split, @ranks[id]))
+        size = 0
       }
-
-      buffer.store_le64(at, code)
-      at += Int(code >> 56)
     }
 
-    out.extend(buffer[..at])
+    out.extend(buffer[..size])
   }
+}
+
+// Codes the ids from `from` on, until one has no short code. Returns where that one is, and where
+// the codes end in the buffer.
+simd fn encode_run(
+  codes: [u32],
+  ids: [u16],
+  from: Size,
+  edit buffer: Buffer,
+  start: Size,
+) -> (Size, Size) {
+  require from <= ids.size <= block_size, start <= 3 * from
+
+  var at = start
+  for i in from..ids.size {
+    code = codes[ids[i]]
+    if code == 0 { return (i, at) }
+    buffer.store_le32(at, code)
+    at += Int(code >> 24)
+  }
+
+  (ids.size, at)
 }
 
 // Codes are decoded this many bytes at a time, into a buffer that has room for any short tokens.

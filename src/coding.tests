@@ -21,7 +21,8 @@ fn decode(split: Split, known: Vocabulary, coded: [u8]) -> List<u8> {
 
 fn encoded(split: Split, ranks: [u32], short: [u16], escaped: [u32]) -> List<u8> {
   var out = List<u8>()
-  Encoder(split, ranks).encode(tally.Ids { short, escaped }, edit out)
+  Encoder(split, ranks.list(), short_codes(split, ranks.size))
+    .encode(tally.Ids { short, escaped }, edit out)
   out
 }
 

@@ -3,8 +3,7 @@ import cli
 import io
 import system
 import ./archive { Archive }
-import ./names { Name }
-import ./packer { Packer }
+import ./packing
 import ./phrases { Phrase }
 import ./refusals { Refusal }
 import ./search
@@ -44,36 +43,6 @@ Pack is cli.Cli { out as "-o --out ARCHIVE" }
 Search is cli.Cli { context as "-C --context LINES", count as "-c --count" }
 Unpack is cli.Cli { into as "--into FOLDER" }
 
-fn pack(files: [cli.File], out: Path) {
-  stored_names = files.map(file => name_for(file))
-  if names.find_clash(stored_names) is some(name) {
-    fail Refusal { message: "two of the files would both need the name {name}" }
-  }
-
-  check_replaceable(out, files)
-  var packing = Packer()
-  for i, file in files { packing.add(stored_names[i], io.read(file.path())) }
-  io.save(out, packing.finish())
-}
-
-fn name_for(file: cli.File) -> Name {
-  names.of_path(file.text()) else fail Refusal { message: "{file.text()}: it's a folder" }
-}
-
-// A slip such as `pack -o *.txt` mustn't cost a newsletter, so only an archive is ever replaced.
-fn check_replaceable(out: Path, inputs: [cli.File]) {
-  if inputs.any(input => io.is_same_file(input.path(), out)) {
-    fail Refusal { message: "the output is also one of the files to pack" }
-  }
-
-  stat = io.stat(out) else return
-  if stat.kind is not :file or stat.size == 0 { return }
-  start = io.open(out).read_exact(0, archive.signature.size)
-  if start != archive.signature.bytes.list() {
-    fail Refusal { message: "the output already exists and isn't an archive, so it was left alone" }
-  }
-}
-
 // Returns whether there was a match.
 fn print_matches(opened: Archive, text: Str, options: Search) -> Bool {
   phrase = Phrase.parse(system.raw_name_bytes(text)) else {
@@ -106,7 +75,7 @@ fn show(opened: Archive, name: Str) {
 
 fn run(command: Command) -> u8 {
   match command {
-    :pack(files, options) => pack(files, options.out.path())
+    :pack(files, options) => packing.pack(files, options.out.path())
     :search(file, phrase, options) => {
       if not print_matches(archive.open(file.path()), phrase, options) { return not_found_code }
     }

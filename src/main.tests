@@ -58,6 +58,8 @@ test "packing replaces an archive, but not a newsletter or an input" with scenar
     expect read_file("june.txt") == june
     expect run_command("pack june.txt news.pack -o news.pack")
       == refused("the output is also one of the files to pack")
+    expect run_command("pack july.txt june.txt -o june.txt")
+      == refused("the output is also one of the files to pack")
 
     expect run_command("pack june.txt -o news.pack") == CommandResult {}
     expect run_command("unpack news.pack --into out") == CommandResult {}
@@ -81,6 +83,8 @@ test "files that can't be packed are refused, and no archive is written" with sc
     expect run_command("pack june.txt ./june.txt -o new")
       == refused("two of the files would both need the name june.txt")
     expect run_command("pack june.txt july.txt -o new")
+      == refused("july.txt: no such file or folder")
+    expect run_command("pack july.txt june.txt august.txt -o new")
       == refused("july.txt: no such file or folder")
     expect run_command("pack . -o new") == refused(".: it's a folder")
     expect run_command("pack -o new").exit_code == 2

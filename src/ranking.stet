@@ -2,79 +2,48 @@
 // going to the first in alphabetical order. Among codes of one size, the order makes no difference
 // to the size of the text, so those tokens are sorted by `order_key`. A search can then find one by
 // bisection, and neighbors share more of their spelling.
-import parallel
-import sorted/numbers
 import ./dense { Split }
 import ./splits
-import ./tally { Tally }
-import ./tokens
 
-pub data Ranking { split: Split, ids: List<u32> }
+// `ranks` has the rank of each token.
+pub data Ranking { split: Split, ranks: List<u32> }
 
 // Tokens with newlines come first, which makes them quick to find in coded text.
-type Kind = line_break | separator | word
+pub type Kind = line_break | separator | word
 
 pub fn order_key(token: [u8], is_word: Bool) -> (Int, [u8]) {
   (Int(kind_of(token, is_word)), token)
 }
 
-inline fn kind_of(token: [u8], is_word: Bool) -> Kind {
+pub inline fn kind_of(token: [u8], is_word: Bool) -> Kind {
   if is_word { :word } else if token.has('\n') { :line_break } else { :separator }
 }
 
-pub fn of(tally: Tally) -> Ranking {
-  ids = alphabetical(tally)
-  var uses = List<Size>.filled(ids.size, 0), kinds = List.filled(ids.size, Kind.word)
-  parallel.each_index(ids.size.ceil_div(part_size), part => {
-    edit part_uses = uses.chunk_up_to(part, part_size)
-    edit part_kinds = kinds.chunk_up_to(part, part_size)
-    for i, id in ids.chunk_up_to(part, part_size) {
-      token = tally.spelling(id)
-      (part_uses[i], part_kinds[i]) = (tally.uses(id), kind_of(token, tokens.is_in_word(token, 0)))
-    }
-  })
+// Takes the uses and the kind of each token, in alphabetical order.
+pub fn of(uses: [Size], kinds: [Kind]) -> Ranking {
+  require uses.size == kinds.size
 
   by_rank = highest_first(uses)
   split = splits.best(by_rank)
+
+  // A group is the tokens of one kind that have codes of one size.
   var quotas = quotas_for(split, by_rank)
-  var groups = List.filled(quotas.size * Kind.all.size, List<u32>())
-  for i, id in ids {
-    groups[admit(edit quotas, uses[i]) * Kind.all.size + Int(kinds[i])].push(id)
-  }
-
-  Ranking { split, ids: groups.flatten() }
-}
-
-// A thread takes about this many tokens at a time.
-const part_size = 8192
-
-// Sorts by the first few bytes, which fit in a number along with the id, and then settles the ties.
-fn alphabetical(tally: Tally) -> List<u32> {
-  id_bits = u32(tally.size()).bit_width()
-  id_mask = (1 << id_bits) - 1
-  var keys = tally.used_ids().map(id => Int(tally.prefix(id) >> (id_bits + 1)) << id_bits | id)
-  numbers.sort_ints(edit keys)
-
-  var bounds: List<Int> = [0]
-  for start in part_size..keys.size by part_size {
-    bounds.push(keys.partition_point(key => key < keys[start] & ~id_mask))
-  }
-
-  bounds.push(keys.size)
-  parallel.parts(edit keys, bounds, (_, edit part) => {
-    var start = 0
-    for end in 1..=part.size {
-      if end == part.size or (part[end] ^ part[start]) > id_mask {
-        if end - start > 1 {
-          part[start..end].sort_with((a, b) => tally.is_before(a & id_mask, b & id_mask))
-        }
-
-        start = end
-      }
-    }
+  var next_ranks = List.filled(quotas.size * Kind.all.size + 1, u32(0))
+  groups = List.filled_by(uses.size, i => {
+    group = admit(edit quotas, uses[i]) * Kind.all.size + Int(kinds[i])
+    next_ranks[group + 1] += 1
+    u32(group)
   })
 
-  keys.map(key => u32(key & id_mask))
+  for group in 1..next_ranks.size { next_ranks[group] += next_ranks[group - 1] }
+  var ranks = groups
+  for edit rank in ranks {
+    group = rank
+    rank = next_ranks[group]
+    next_ranks[group] += 1
+  }
+
+  Ranking { split, ranks }
 }
 
 // Most tokens are used only a few times, so those are sorted by counting.

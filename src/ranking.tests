@@ -1,11 +1,16 @@
+import ./merging
 import ./plain
 import ./samples
+import ./tally { Tally }
 
 fn ranked(text: [u8]) -> (Split, List<List<u8>>) {
-  var counted = Tally()
-  _ = counted.add(text)
-  ranking = of(counted)
-  (ranking.split, ranking.ids.map(id => counted.spelling(id).list()))
+  var tallies = [Tally()]
+  _ = tallies[0].add(text)
+  merged = merging.merge(tallies)
+  Ranking { split, ranks } = of(merged.uses, merged.kinds)
+  var spellings = List.filled(ranks.size, List<u8>())
+  for i, token in merged.tokens { spellings[ranks[i]] = tallies[0].spelling(token.id) }
+  (split, spellings)
 }
 
 test "among codes of one size, line breaks come first and words last" {

@@ -5,17 +5,17 @@ import leb128
 import ./archive { Archive }
 import ./dense
 import ./newsletters { Newsletter }
-import ./packer { Packer }
+import ./packer { Packer, Plan }
 import ./plain
 import ./spelling { Speller }
 import ./splits
 import ./vocabulary { Vocabulary }
 
 // Packs the texts, under the names 0, 1, 2 and so on.
-pub fn packed(texts: [List<u8>]) -> List<u8> {
-  var packing = Packer()
-  for number, text in texts { packing.add("{number}", text) }
-  packing.finish()
+pub fn packed(texts: [List<u8>], packer_count: Size = 1) -> List<u8> {
+  var packers = List.filled(packer_count, Packer())
+  for number, text in texts { packers[number % packer_count].add(number, "{number}", text) }
+  Plan(packers).bytes()
 }
 
 // Packs them as version 1 of the program did, in the plainest way.

@@ -5,10 +5,14 @@ import ./tokens { Window, window_size }
 const max_short_size = 15
 const long_mark = 16
 
-// A short token's bytes, padded with zeros, with its size in the last byte. A long token's entry
-// has its place in `long_spellings` and `long_mark`, and a spare entry has only zeros.
-type Key = [u8; 16]
-type Entry { key: Key = [0; 16], uses: Size = 0 }
+// `low` and `high` have a token's first 15 bytes, padded with zeros, and then its size, or
+// `long_mark` if it has more. A spare entry has only zeros.
+pub data Entry { low: u64 = 0, high: u64 = 0, uses: Int = 0 }
+
+// The first 8 bytes, as a number that sorts as they do.
+pub inline fn Entry.prefix(self) -> u64 { @low.swap_bytes() }
+
+pub inline fn Entry.is_long(self) -> Bool { @high >> 56 == long_mark }
 
 // Ids are kept in 16 bits. This stands for one that doesn't fit, which is in a list of its own.
 pub const escape = 0xffff
@@ -23,9 +27,9 @@ pub type Span { start: Size, end: Size, escaped_start: Size, escaped_end: Size }
 // No token has the id 0, which marks an empty slot, or the id `escape`.
 pub type Tally {
   entries: List<Entry> = [Entry {}],
-  slots: List<u32> = List.filled(4 * window_size, u32(0)),
+  slots: List<u32> = List.filled_by(4 * window_size, _ => u32(0)),
   long_ids: Map<List<u8>, u32> = Map(),
-  long_spellings: List<List<u8>> = [],
+  long_spellings: Map<u32, List<u8>> = Map(),
   short_ids: List<u16> = [],
   escaped_ids: List<u32> = [],
 }
@@ -35,31 +39,35 @@ pub fn Tally.new() -> Tally { Tally {} }
 // One more than the highest id.
 pub fn Tally.size(self) -> Size { @entries.size }
 
-pub fn Tally.used_ids(self) -> List<u32> {
-  var ids = List.filled_by(@size(), id => u32(id))
-  ids.retain(id => id != 0 and id != escape)
-  ids
+pub inline fn Tally.entry(self, id: Size) -> Entry { @entries[id] }
+
+pub inline fn Tally.prefetch(self, id: Size) { @entries.prefetch(id) }
+
+pub fn Tally.long_spelling(self, id: u32) -> [u8] {
+  @long_spellings.get(id) else panic("only a long token's id is passed")
 }
 
-pub inline fn Tally.uses(self, id: Size) -> Size { @entries[id].uses }
-
-pub inline fn Tally.spelling(self, id: Size) -> [u8] {
-  key = @entries[id].key[..]
-  if key[15] == long_mark { @long_spellings[Int(key.load_le64(0))][..] } else { key[..key[15]] }
+// Appends a token to `out`.
+pub inline fn Tally.spell(self, id: u32, edit out: List<u8>) {
+  entry = @entries[id]
+  if entry.is_long() {
+    out.extend(@long_spelling(id))
+  } else {
+    end = out.size + Int(entry.high >> 56)
+    out.put_le64(entry.low)
+    out.put_le64(entry.high)
+    out.truncate(end)
+  }
 }
 
-// The first 8 bytes of a token, as a number that sorts as they do.
-pub inline fn Tally.prefix(self, id: Size) -> u64 {
-  key = @entries[id].key[..]
-  if key[15] == long_mark { @spelling(id).load_be64(0) } else { key.load_be64(0) }
+pub fn Tally.spelling(self, id: u32) -> List<u8> {
+  var token = List<u8>()
+  @spell(id, edit token)
+  token
 }
 
-// Whether one token comes before another in alphabetical order.
-pub inline fn Tally.is_before(self, id: Size, other_id: Size) -> Bool {
-  (key, other) = (@entries[id].key[..], @entries[other_id].key[..])
-  if key[15] == long_mark or other[15] == long_mark { return @spelling(id) < @spelling(other_id) }
-  (key.load_be64(0), key.load_be64(8)) < (other.load_be64(0), other.load_be64(8))
-}
+// Frees what's needed only for adding texts. No more can be added.
+pub fn Tally.finish(edit self) { (@slots, @long_ids) = ([], Map()) }
 
 pub fn Tally.ids_in(self, span: Span) -> Ids {
   Ids {
@@ -68,17 +76,21 @@ pub fn Tally.ids_in(self, span: Span) -> Ids {
   }
 }
 
-// A token that's about to be looked up, and the slot where the search for it starts.
-type Probe { low: u64 = 0, high: u64 = 0, home: u32 = 0 }
+// The tables are larger than the processor's caches, so an entry is fetched this many tokens early,
+// and its slot as many before that.
+const lookahead = 16
+const batch_size = window_size + 2 * lookahead
 
-// The tables are larger than the processor's caches, so an entry is fetched this many tokens early.
-const lookahead = 24
-
-// The tokens of a window go through each stage together.
+// The tokens of a window go through each stage together. A token's home is the slot where the
+// search for it starts, and its candidate is the id there.
 type Batch {
-  probes: [Probe; window_size + lookahead] = [Probe {}; window_size + lookahead],
-  ids: [u16; window_size] = [0; window_size],
-  misses: [u16; window_size] = [0; window_size],
+  lows: [u64; batch_size] = [0; batch_size],
+  highs: [u64; batch_size] = [0; batch_size],
+  homes: [u32; batch_size] = [0; batch_size],
+  candidates: [u32; batch_size] = [0; batch_size],
+  sizes: [u16; batch_size] = [0; batch_size],
+  ids: [u16; batch_size] = [0; batch_size],
+  misses: [u16; batch_size] = [0; batch_size],
 }
 
 pub fn Tally.add(edit self, text: [u8]) -> Span {
@@ -103,14 +115,13 @@ pub fn Tally.add(edit self, text: [u8]) -> Span {
 
 fn Tally.add_window(edit self, window: Window, count: Size, edit batch: Batch) {
   @make_room(count)
-  make_probes(window, count, @slots, edit batch)
+  make_keys(window, count, slot_bits(@slots), edit batch)
   miss_count = count_those_at_home(count, @slots, edit @entries, edit batch)
   for i in batch.misses[..miss_count] {
-    probe = batch.probes[i]
-    id = if probe.high >> 56 == long_mark {
+    id = if batch.highs[i] >> 56 == long_mark {
       @id_of_long(window.bytes[window.starts[i]..window.end_of(i)])
     } else {
-      @id_of_short(probe)
+      @id_of_short(batch.lows[i], batch.highs[i], batch.homes[i])
     }
 
     batch.ids[i] = @count_use(id)
@@ -119,17 +130,37 @@ fn Tally.add_window(edit self, window: Window, count: Size, edit batch: Batch) {
   @short_ids.extend(batch.ids[..count])
 }
 
-simd fn make_probes(window: Window, count: Size, slots: [u32], edit batch: Batch) {
-  require count <= window_size, 0 < slots.size <= 1 << 32
+simd fn make_keys(window: Window, count: Size, bits: SlotBits, edit batch: Batch) {
+  require count <= window_size
 
-  for i in 0..count {
-    start = Int(window.starts[i])
-    shape = shapes[min(u32(window.end_of(i) - start), long_mark)]
-    low = window.bytes.load_le64(start) & shape.low
-    high = (window.bytes.load_le64(start + 8) & shape.high) | shape.size
-    home = home_of(low, high, slots.size)
-    slots.prefetch(home)
-    batch.probes[i] = Probe { low, high, home }
+  for first in 0..count by 4 {
+    for i in first..first + 4 {
+      start = Int(window.starts[i])
+      batch.lows[i] = window.bytes.load_le64(start)
+      batch.highs[i] = window.bytes.load_le64(start + 8)
+      batch.sizes[i] = u16.wrap(window.end_of(i))
+    }
+  }
+
+  // The last few lanes are junk, which is never counted.
+  for first in 0..count by 8 {
+    var lows = [u64(0); 8], highs = [u64(0); 8], sizes = [u64(0); 8]
+    for k in 0..8 {
+      sizes[k] = u64(batch.sizes[first + k] -% window.starts[first + k])
+    }
+
+    for k in 0..8 { lows[k] = batch.lows[first + k] }
+    for k in 0..8 { highs[k] = batch.highs[first + k] }
+    for k in 0..8 {
+      size = min(sizes[k], long_mark)
+      kept = ~(~u64(0) <<% Int(size % 8 * 8))
+      lows[k] = if size < 8 { lows[k] & kept } else { lows[k] }
+      highs[k] = (if size < 8 { 0 } else { highs[k] & kept }) | (size << 56)
+    }
+
+    for k in 0..8 { batch.lows[first + k] = lows[k] }
+    for k in 0..8 { batch.highs[first + k] = highs[k] }
+    for k in 0..8 { batch.homes[first + k] = home_of(lows[k], highs[k], bits) }
   }
 }
 
@@ -143,12 +174,15 @@ simd fn count_those_at_home(
 ) -> Size {
   require count <= window_size
 
+  for home in batch.homes[..2 * lookahead] { slots.prefetch(home) }
+  for i in 0..lookahead { look_ahead(i, slots, entries, edit batch) }
   var miss_count: Size = 0
   for i in 0..count {
-    entries.prefetch(slots[batch.probes[i + lookahead].home])
-    id = slots[batch.probes[i].home]
+    slots.prefetch(batch.homes[i + 2 * lookahead])
+    look_ahead(i + lookahead, slots, entries, edit batch)
+    id = batch.candidates[i]
     edit entry = entries[id]
-    if has_key(entry.key, batch.probes[i]) and id < escape {
+    if entry.low == batch.lows[i] and entry.high == batch.highs[i] and id < escape {
       entry.uses += 1
       batch.ids[i] = u16(id)
     } else {
@@ -160,8 +194,10 @@ simd fn count_those_at_home(
   miss_count
 }
 
-inline fn has_key(key: [u8], probe: Probe) -> Bool {
-  key.load_le64(0) == probe.low and key.load_le64(8) == probe.high
+inline fn look_ahead(i: Size, slots: [u32], entries: [Entry], edit batch: Batch) {
+  id = slots[batch.homes[i]]
+  batch.candidates[i] = id
+  entries.prefetch(id)
 }
 
 // Returns what stands for the id among the short ones.
@@ -172,16 +208,16 @@ inline fn Tally.count_use(edit self, id: u32) -> u16 {
   escape
 }
 
-inline fn Tally.id_of_short(edit self, probe: Probe) -> u32 {
-  at = @find_slot(probe)
-  if @slots[at] == 0 { @slots[at] = @add_entry(probe.low, probe.high) }
+inline fn Tally.id_of_short(edit self, low: u64, high: u64, home: u32) -> u32 {
+  at = @find_slot(low, high, home)
+  if @slots[at] == 0 { @slots[at] = @add_entry(low, high) }
   @slots[at]
 }
 
 // Returns the slot that has the token, or else the empty one where it belongs.
-inline fn Tally.find_slot(self, probe: Probe) -> Size {
-  var at = Int(probe.home)
-  while @slots[at] != 0 and not has_key(@entries[@slots[at]].key, probe) {
+inline fn Tally.find_slot(self, low: u64, high: u64, home: u32) -> Size {
+  var at = Int(home)
+  while @slots[at] != 0 and (@entries[@slots[at]].low != low or @entries[@slots[at]].high != high) {
     at = (at + 1) & (@slots.size - 1)
   }
 
@@ -190,18 +226,16 @@ inline fn Tally.find_slot(self, probe: Probe) -> Size {
 
 fn Tally.id_of_long(edit self, token: [u8]) -> u32 {
   if @long_ids.get(token) is some(id) { return id }
-  id = @add_entry(u64(@long_spellings.size), u64(long_mark) << 56)
-  @long_spellings.push(token.list())
+  high = (token.load_le64(8) & ((1 << 56) - 1)) | (u64(long_mark) << 56)
+  id = @add_entry(token.load_le64(0), high)
+  @long_spellings[id] = token.list()
   @long_ids[token.list()] = id
   id
 }
 
 inline fn Tally.add_entry(edit self, low: u64, high: u64) -> u32 {
   if @entries.size == escape { @entries.push(Entry {}) }
-  var entry = Entry {}
-  entry.key.store_le64(0, low)
-  entry.key.store_le64(8, high)
-  @entries.push(entry)
+  @entries.push(Entry { low, high })
   u32(@entries.size - 1)
 }
 
@@ -210,40 +244,31 @@ inline fn Tally.add_entry(edit self, low: u64, high: u64) -> u32 {
 const roomy_slot_count = 1 << 18
 
 // Makes sure that so many more tokens will fit, so that no slot moves while they're added.
-fn Tally.make_room(edit self, more: Size) {
-  if 2 * (@entries.size + more) <= @slots.size { return }
+inline fn Tally.make_room(edit self, more: Size) {
+  if 2 * (@entries.size + more) > @slots.size { @grow(more) }
+}
+
+fn Tally.grow(edit self, more: Size) {
   var slot_count = max(2 * @slots.size, roomy_slot_count)
   while slot_count < 2 * (@entries.size + more) { slot_count *= 2 }
-  @slots = List.filled(slot_count, u32(0))
+
+  // A page that's read before it's written has to be mapped twice, which interrupts every core.
+  @slots = List.filled_by(slot_count, _ => u32(0))
   @entries.reserve(slot_count / 2 - @entries.size)
   @short_ids.reserve(1 << 22)
   for id, entry in @entries {
-    if 0 < entry.key[15] <= max_short_size {
-      at = @find_slot(@probe_for(entry.key))
+    if 0 < entry.high >> 56 <= max_short_size {
+      at = @find_slot(entry.low, entry.high, home_of(entry.low, entry.high, slot_bits(@slots)))
       @slots[at] = u32(id)
     }
   }
 }
 
-inline fn Tally.probe_for(self, key: [u8]) -> Probe {
-  (low, high) = (key.load_le64(0), key.load_le64(8))
-  Probe { low, high, home: home_of(low, high, @slots.size) }
-}
+pub type SlotBits = Int where 1 <= it <= 32
 
-inline fn home_of(low: u64, high: u64, slot_count: Size) -> u32 {
-  (a, b) = (low ^ 0x9e37_79b9_7f4a_7c15, high ^ 0xd1b5_4a32_d192_ed03)
-  u32(((a *% b) ^ a.mul_high(b)) & u64(slot_count - 1))
-}
+fn slot_bits(slots: [u32]) -> SlotBits { slots.size.trailing_zeros() }
 
-// For one size of token, the bits of a key that hold its bytes, and those that give the size.
-type Shape { low: u64, high: u64, size: u64 }
-
-const shapes: List<Shape> = List.filled_by(long_mark + 1, size => Shape {
-  low: low_bytes(min(size, 8)),
-  high: low_bytes((size - 8).clamp(0, 7)),
-  size: u64(size) << 56,
-})
-
-fn low_bytes(count: Int) -> u64 {
-  if count == 8 { ~u64(0) } else { (u64(1) << (8 * count)) - 1 }
+pub inline fn home_of(low: u64, high: u64, bits: SlotBits) -> u32 {
+  mixed = low ^ (high *% 0xd1b5_4a32_d192_ed03)
+  u32.wrap(((mixed ^ (mixed >> 32)) *% 0x9e37_79b9_7f4a_7c15) >> (64 - bits))
 }

@@ -11,6 +11,12 @@ fn Tally.ids_of(edit self, text: [u8]) -> List<u32> {
   })
 }
 
+fn Tally.used_ids(self) -> List<u32> {
+  List.filled_by(@size(), id => u32(id)).filter(id => @uses(id) > 0)
+}
+
+fn Tally.uses(self, id: Size) -> Int { @entry(id).uses }
+
 test "a token keeps its id from one text to the next" {
   var tally = Tally()
   expect tally.ids_of("the mill, the pond") == [1, 2, 3, 1, 4]
@@ -42,8 +48,8 @@ test "ids survive as the table grows, and outgrow 16 bits" {
 fn expect_true_tally(text: [u8]) {
   var tally = Tally()
   ids = tally.ids_of(text)
-  expect ids.map(id => tally.spelling(id).list()) == plain.tokens(text)
-  expect Set.of(tally.used_ids().map(id => tally.spelling(id).list())).size == Set.of(ids).size
+  expect ids.map(id => tally.spelling(id)) == plain.tokens(text)
+  expect Set.of(tally.used_ids().map(id => tally.spelling(id))).size == Set.of(ids).size
   expect tally.used_ids().size == Set.of(ids).size
   expect tally.used_ids().all(id => tally.uses(id) == ids.count(other => other == id))
 }

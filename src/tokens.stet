@@ -143,7 +143,9 @@ fn those_in_words(text: [u8], offset: Size, mask: u64) -> u64 {
   words
 }
 
-inline fn is_ascii_word_byte(byte: u8) -> Bool { ((byte | 0x20) -% 'a' < 26) | (byte -% '0' < 10) }
+pub inline fn is_ascii_word_byte(byte: u8) -> Bool {
+  ((byte | 0x20) -% 'a' < 26) | (byte -% '0' < 10)
+}
 
 // Whether the byte at `at` is part of a letter, a digit or an accent.
 pub fn is_in_word(text: [u8], at: Size) -> Bool {

@@ -22,6 +22,8 @@ awk 'BEGIN {
 }'
 
 "$PROGRAM" pack ./*.txt -o news.pack
+STET_CORES=1 "$PROGRAM" pack ./*.txt -o one-core.pack
+cmp news.pack one-core.pack
 text_size=$(cat ./*.txt | wc -c)
 [ $((3 * $(wc -c < news.pack))) -lt "$text_size" ] || { echo "it packed badly"; exit 1; }
 

@@ -17,3 +17,9 @@ for file in one-word blank-lines one-line all-different not-text; do
   grep -aHnwF -C 1 'needle in' "$file" > expected
   "$PROGRAM" search odd.pack -C 1 'needle in' | cmp - expected
 done
+
+# Many long words that start alike, in files that different cores count.
+seq -f 'muchthesameforalongway%.0f' 200000 > alike-1
+seq -f 'muchthesameforalongway%.0f' 100000 300000 > alike-2
+"$PROGRAM" pack alike-1 alike-2 -o odd.pack
+"$PROGRAM" show odd.pack alike-2 | cmp - alike-2

@@ -1,0 +1,136 @@
+// Reads newsletters on all cores, and saves them as an archive.
+import cli
+import cores
+import file_changes
+import io
+import ./archive
+import ./index { Index }
+import ./names { Name }
+import ./packer { Packer, Plan }
+import ./refusals { Refusal }
+
+// Each core's tally costs memory and has to be merged, so more than this would gain little.
+const max_packers = 8
+
+pub fn pack(files: [cli.File], out: Path) {
+  stored_names = files.map(file => name_for(file))
+  if names.find_clash(stored_names) is some(name) {
+    fail Refusal { message: "two of the files would both need the name {name}" }
+  }
+
+  // Comparing the output with each input is left until that's open, unless something else is wrong.
+  old = io.stat(out)
+  if not is_replaceable(out, old) {
+    check_not_an_input(out, files)
+    fail Refusal { message: "the output already exists and isn't an archive, so it was left alone" }
+  }
+
+  packers = count(files, stored_names, old) catch e {
+    check_not_an_input(out, files)
+    fail e
+  }
+
+  plan = Plan(packers)
+  if old is some(stat) and stat.kind is not :file {
+    io.save(out, plan.bytes())
+  } else {
+    save(plan, out)
+  }
+}
+
+fn name_for(file: cli.File) -> Name {
+  names.of_path(file.text()) else fail Refusal { message: "{file.text()}: it's a folder" }
+}
+
+// A slip such as `pack -o *.txt` mustn't cost a newsletter, so only an archive is ever replaced.
+fn is_replaceable(out: Path, old: io.Stat?) -> Bool {
+  stat = old else return true
+  stat.kind is not :file
+    or stat.size == 0
+    or io.open(out).read_exact(0, archive.signature.size) == archive.signature.bytes.list()
+}
+
+fn check_not_an_input(out: Path, inputs: [cli.File]) {
+  if inputs.any(input => io.is_same_file(input.path(), out)) { fail output_is_an_input() }
+}
+
+fn output_is_an_input() -> Refusal {
+  Refusal { message: "the output is also one of the files to pack" }
+}
+
+// Hands out the positions of the files in order.
+type Queue { next: Size = 0, end: Size }
+
+fn Queue.take_next(edit self) -> Size? {
+  if @next >= @end { return none }
+  @next += 1
+  @next - 1
+}
+
+fn Queue.stop(edit self) { @end = @next }
+
+locked port Unread = Queue { take_next, stop }
+
+// How one core's share of the counting ended.
+type Share = counted(Packer) | failed(position: Size, error: io.Error)
+
+// If several files can't be read, this fails for the first, whichever core came to it.
+fn count(files: [cli.File], stored_names: [Name], output: io.Stat?) -> List<Packer> {
+  packer_count = min(min(cores.count(), max_packers), files.size)
+  shares = with Unread = Queue { end: files.size } {
+    cores.map(List.filled(packer_count, ()), _ => count_share(files, stored_names, output))
+  }
+
+  var packers = List<Packer>(), failures = List<(Size, io.Error)>()
+  for share in take shares {
+    match take share {
+      :counted(counting) => packers.push(counting)
+      :failed(position, error) => failures.push((position, error))
+    }
+  }
+
+  if failures.min_by(failure => failure.0) is some((_, error)) { fail error }
+  packers
+}
+
+fn count_share(files: [cli.File], stored_names: [Name], output: io.Stat?) -> Share {
+  var counting = Packer()
+  while Unread.take_next() is some(i) {
+    text = read_input(files[i], output) catch io.Error(error) {
+      Unread.stop()
+      return :failed(i, error)
+    }
+
+    counting.add(i, stored_names[i], text)
+  }
+
+  counting.finish()
+  :counted(counting)
+}
+
+fn read_input(input: cli.File, output: io.Stat?) -> List<u8> {
+  file = io.open(input.path())
+  if output is some(stat) and file.stat().is_same_file(stat) { fail output_is_an_input() }
+  file.read_all()
+}
+
+type Saving { writer: file_changes.Writer, index: Index }
+
+// Pieces are written while later ones are still being made.
+fn save(plan: Plan, out: Path) {
+  file_changes.save_by_writer(out, (edit writer) => {
+    saving = cores.fold(
+      plan.jobs(),
+      :in_order,
+      Saving { writer: writer.take(), index: plan.index },
+      job => plan.make(job),
+      (edit saving, take piece) => {
+        piece.add_to(edit saving.index)
+        saving.writer.add(piece.bytes)
+      },
+    )
+
+    writer = take saving.writer
+    writer.add(saving.index.encode())
+  })
+}
