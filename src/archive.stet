@@ -63,27 +63,31 @@ pub fn of_bytes(take bytes: List<u8>) -> Archive {
 
 fn with_index(take source: Source, size: Size) -> Archive {
   ending_start = Size.of(size - ending_size) else fail Problem.damaged
-  start = source.read(ending_start, size).load_le64(0)
+  var bytes = List.filled(ending_size, u8(0))
+  source.read(ending_start, edit bytes)
+  start = bytes.load_le64(0)
   if start > u64(ending_start) { fail Problem.damaged }
-  found = index.decode(source.read(Int(start), size), Int(start)) catch index.Invalid(_) {
-    fail Problem.damaged
-  }
+  bytes.grow_to(size - Int(start), 0)
+  source.read(Int(start), edit bytes)
+  found = index.decode(bytes, Int(start)) catch index.Invalid(_) { fail Problem.damaged }
 
   Archive { source, size, index: found }
 }
 
-fn Source.read(self, start: Size, end: Size) -> List<u8> {
+fn Source.read(self, start: Size, edit into: [u8]) {
   match self {
-    :file(file) => file.read_exact(start, end - start) else fail Problem.damaged
-    :memory(bytes) => bytes[start..end].list()
+    :file(file) => if file.read_at(start, edit into) < into.size { fail Problem.damaged }
+    :memory(bytes) => into.copy_from(bytes[start..start + into.size])
   }
 }
 
-// Returns the bytes of the parts `first..end`. They're checked each time, in case the file changes.
-fn Archive.read_parts(self, first: Size, end: Size) -> List<u8> {
-  bytes = @source.read(@index.start_of(first), @index.start_of(end))
-  if not @index.is_intact(first, end, bytes) { fail Problem.damaged }
-  bytes
+// Reads the parts `first..end` into the start of the buffer. They're checked each time, in case the
+// file has changed.
+fn Archive.read_parts(self, first: Size, end: Size, edit buffer: List<u8>) {
+  size = @index.start_of(end) - @index.start_of(first)
+  if buffer.size < size { buffer = List.filled(size, u8(0)) }
+  @source.read(@index.start_of(first), edit buffer[..size])
+  if not @index.is_intact(first, end, buffer[..size]) { fail Problem.damaged }
 }
 
 // Given the bytes of the parts from `first` on, returns those of one of them.
@@ -124,9 +128,9 @@ pub fn Archive.scan<R: Copy + Owned, E: Copy>(
   first_newsletter = 1 + @index.page_count()
   shares = @runs(0, @index.part_count(), if @size < min_size_to_share { @size } else { share_size })
   results = cores.map(shares, share => {
-    var found = List<R>()
+    var found = List<R>(), bytes = List.filled(min(read_size, @size), u8(0))
     for (first, end) in @runs(share.0, share.1, read_size) {
-      bytes = @read_parts(first, end)
+      @read_parts(first, end, edit bytes)
       var batch = List<Newsletter>()
       for part in max(first, first_newsletter)..end {
         batch.push(newsletters.parse(part - first_newsletter, @part_in(bytes, first, part)))
@@ -165,14 +169,16 @@ pub fn Archive.with_newsletter<T: Owned, E>(
   use: fn(Newsletter) -> T fails E,
 ) -> T {
   part = 1 + @index.page_count() + number
-  bytes = @read_parts(part, part + 1)
+  var bytes = List<u8>()
+  @read_parts(part, part + 1, edit bytes)
   use(newsletters.parse(number, bytes))
 }
 
 // Adds the tokens of the pages `first_page..end_page` to `words`.
 pub fn Archive.read_pages(self, first_page: Size, end_page: Size, edit words: Vocabulary) {
+  var bytes = List<u8>()
   for (first, end) in @runs(1 + first_page, 1 + end_page, read_size) {
-    bytes = @read_parts(first, end)
+    @read_parts(first, end, edit bytes)
     for part in first..end {
       count = min(@index.token_count - (part - 1) * @index.page_size, @index.page_size)
       _ = words.read(@part_in(bytes, first, part), count) catch _ { fail Problem.damaged }

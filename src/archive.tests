@@ -13,7 +13,7 @@ fn sample(version: Version) -> List<u8> { packed_as(version, [sample_text.bytes.
 test "the format, worked by hand" {
   page = concat(["\u{2},\n", [u8(0x84)], "mill", [u8(0x84)], "pond", [u8(0x83)], "the"])
   newsletter: List<u8> = [1, '0', 18, 5, 3, 1, 0, 3, 2]
-  var expected = concat(["NEWSPACK\u{0}\u{2}", page, newsletter, [u8(3), 4, 128, 1, 1, 0, 1]])
+  var expected = concat(["NEWSPACK\u{0}\u{2}", page, newsletter, [u8(3), 4, 64, 1, 0, 1]])
   for end in [10, 27, 36] {
     expected.put_le64(u64(end))
     expected.put_le32(crc.crc32c(0, expected[..end]))

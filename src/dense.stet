@@ -7,6 +7,8 @@
 //   rank 0   [0]         rank 200   [200, 0]         rank 11,400   [200, 200, 0]
 //   rank 199 [199]       rank 400   [201, 0]
 
+import masks
+
 // How many of the 256 byte values are stoppers.
 pub type Split = Int where 1 <= it <= 256
 
@@ -136,7 +138,52 @@ pub fn padded_block(coded: [u8], at: Size) -> [u8; 65] {
 
 // Returns the first place, from `from` on, where a code starts and the bytes are `wanted`. Nothing
 // is decoded. The bytes alone aren't enough, since a short code is also the end of longer ones.
-pub fn find(split: Split, coded: [u8], wanted: [u8], from: Size) -> Size? {
+pub simd fn find(split: Split, coded: [u8], wanted: [u8], from: Size) -> Size? {
+  tested claim if result is some(at) { from <= at and is_match(split, coded, wanted, at) }
+  tested claim every skipped in from..(result else coded.size + 1) {
+    not is_match(split, coded, wanted, skipped)
+  }
+
+  // Comparing a long phrase afresh at each place could take quadratic time.
+  if not (0 < wanted.size <= 32) { return find_plainly(split, coded, wanted, from) }
+
+  // Two bytes in a row are tested at 63 places at once, which rules out nearly all of them.
+  second = telling_byte(split, wanted)
+  first = max(second - 1, 0)
+  (first_byte, second_byte) = (wanted[first], wanted[second])
+  var next = from
+  while next + 64 + wanted.size <= coded.size {
+    block = coded[next + first..next + first + 64]
+    var places = masks.bitmask_x64(k => block[k] == first_byte)
+      & (masks.bitmask_x64(k => block[k] == second_byte) >> (second - first))
+    while places != 0 {
+      at = next + masks.first_set_bit(places)
+      if is_code_start(split, coded, at) and coded[at..].starts_with(wanted) { return at }
+      places = masks.clear_first_set_bit(places)
+    }
+
+    next += 63
+  }
+
+  find_plainly(split, coded, wanted, next)
+}
+
+// The longer a code, the rarer its token. So this picks the end of a long code if there is one.
+inline fn telling_byte(split: Split, wanted: [u8]) -> Size {
+  require wanted.size > 0
+
+  claim result < wanted.size
+
+  var chosen: Size = wanted.size - 1, longest = 0, run = 0
+  for i, byte in wanted {
+    if run > longest { (chosen, longest) = (i, run) }
+    run = if byte < split { 0 } else { run + 1 }
+  }
+
+  chosen
+}
+
+fn find_plainly(split: Split, coded: [u8], wanted: [u8], from: Size) -> Size? {
   claim if result is some(at) { from <= at and is_match(split, coded, wanted, at) }
   claim every skipped in from..(result else coded.size + 1) {
     not is_match(split, coded, wanted, skipped)

@@ -57,3 +57,23 @@ test "bytes that are only the end of a longer code aren't a match" {
   expect find(200, coded, [7, 7], 0) is none
   expect List.filled_by(9, at => code_start(200, coded, at)) == [0, 0, 2, 2, 2, 5, 6, 6, 8]
 }
+
+test "the fast scan finds what the plain one finds" (
+  bytes: List<u8>,
+  start: u16,
+  size: u8,
+  from: u8,
+) {
+  coded = bytes.map(byte => byte % 4).repeat(12)
+  wanted = coded[Int(start) % (coded.size + 1)..].first_items(Int(size) % 40)
+  expect find(2, coded, wanted, from) == find_plainly(2, coded, wanted, from)
+}
+
+test "a match is found at any place in a long text" {
+  phrases: List<List<u8>> = [[7], [200, 7], [7, 201, 200, 7, 9]]
+  wanted = each(phrases)
+  for at in 0..200 {
+    coded = concat([List.filled(at, u8(1)), wanted, List.filled(200 - at, u8(1))])
+    expect find(200, coded, wanted, 0) == at and find(200, coded, wanted, at + 1) is none
+  }
+}

@@ -178,7 +178,7 @@ test "info lists the newsletters, and says how they're coded" with scenarios {
 
       vocabulary: 26 words and separators
       split:      26 byte values end a code, and 230 continue one
-      archive:    243 bytes
+      archive:    242 bytes
 
       """
     expect run_command("info news.pack") == CommandResult { stdout: expected }

@@ -13,10 +13,10 @@ import ./tally { Tally }
 import ./vocabulary
 
 // Smaller pages are quicker to read one token from, but make a larger index.
-const page_size = 128
+const page_size = 64
 
 // A core takes about this much of a plan at a time.
-const pages_per_job = 64
+const pages_per_job = 128
 const text_per_job = 256 * 1024
 
 pub type Packer { tally: Tally, drafts: List<Draft> }

@@ -1,16 +1,18 @@
 // What the search command prints: the lines that have a match, in the form that grep uses.
+import cores
 import system
 import ./archive { Archive }
 import ./lines
 import ./newsletters { Newsletter }
 import ./phrases { Phrase, Query }
 import ./spelling { Speller }
+import ./vocabulary { Vocabulary }
 
 // The lines from `start` up to but not including `end`.
 type Run { start: Size, end: Size }
 
 // A newsletter that has matches.
-type Hit { number: Size, matches: Size }
+type Hit { number: Size, matches: Size, text_size: Size }
 
 // A line of prose has about this many bytes of codes.
 const usual_line_size = 20
@@ -33,7 +35,9 @@ fn find(packed: Archive, phrase: Phrase) -> (Query, List<Hit>)? {
     var speller = Speller(packed, common), found = List<Hit>()
     for newsletter in batch {
       matches = query.matches(edit speller, newsletter.coded).size
-      if matches > 0 { found.push(Hit { number: newsletter.number, matches }) }
+      if matches > 0 {
+        found.push(Hit { number: newsletter.number, matches, text_size: newsletter.text_size })
+      }
     }
 
     found
@@ -47,18 +51,70 @@ fn find(packed: Archive, phrase: Phrase) -> (Query, List<Hit>)? {
 pub fn report<E>(packed: Archive, phrase: Phrase, context: Size, add: fn([u8]) fails E) -> Bool {
   (query, hits) = find(packed, phrase) else return false
   if hits.is_empty() { return false }
-  lines_shown = i128(hits.sum(hit => hit.matches)) * (1 + 2 * context)
+  lines_shown = hits.sum(hit => hit.lines_shown(context))
   common =
     spelling.common_tokens(packed, Int(min(lines_shown * usual_line_size, i128(packed.size))))
-  var speller = Speller(packed, common)
-  for i, hit in hits {
-    if context > 0 and i > 0 { add("--\n") }
-    packed.with_newsletter(hit.number, newsletter => {
-      report_one(newsletter, query, context, edit speller, add)
+  printing = Printing { packed, common, query, context, first_hit: hits[0].number }
+
+  // A huge newsletter's lines are passed on one by one, and never gathered in memory.
+  if lines_shown <= lines_per_job or hits.any(hit => hit.text_size > max_text_per_job) {
+    printing.report(hits, add)
+    return true
+  }
+
+  for round in jobs_for(hits, context).chunks(jobs_per_round) {
+    outputs = cores.map(round, job => {
+      var output = List<u8>()
+      printing.report(job, row => output.extend(row))
+      output
     })
+
+    for output in outputs { add(output) }
   }
 
   true
+}
+
+// This is a guess, since lines may have several matches, or be shared as context.
+fn Hit.lines_shown(self, context: Size) -> i128 {
+  i128(@matches) * min(1 + 2 * context, @text_size)
+}
+
+// Many lines are unpacked on all cores, and printed after each round of jobs.
+const lines_per_job = 500
+const max_text_per_job = 2 << 20
+const jobs_per_round = 32
+
+fn jobs_for(hits: [Hit], context: Size) -> List<[Hit]> {
+  var jobs = List<[Hit]>(), start = 0, line_count = i128(0), text_size = 0
+  for i, hit in hits {
+    line_count += hit.lines_shown(context)
+    text_size += hit.text_size
+    if line_count >= lines_per_job or text_size >= max_text_per_job or i + 1 == hits.size {
+      jobs.push(hits[start..i + 1])
+      (start, line_count, text_size) = (i + 1, 0, 0)
+    }
+  }
+
+  jobs
+}
+
+type Printing {
+  packed: read Archive,
+  common: read Vocabulary,
+  query: read Query,
+  context: Size,
+  first_hit: Size,
+}
+
+fn Printing.report<E>(self, hits: [Hit], add: fn([u8]) fails E) {
+  var speller = Speller(@packed, @common)
+  for hit in hits {
+    if @context > 0 and hit.number != @first_hit { add("--\n") }
+    @packed.with_newsletter(hit.number, newsletter => {
+      report_one(newsletter, @query, @context, edit speller, add)
+    })
+  }
 }
 
 fn report_one<E>(

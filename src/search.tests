@@ -76,6 +76,12 @@ test "line numbers are right in texts of many blocks" {
     and reported(samples.packed_as(each(Version.all), texts), phrase, 2) == expected
 }
 
+test "many lines are reported in order, whichever core unpacks them" {
+  texts = List.filled_by(40, n => "a b\nc\nd\ne {n}\n".repeat(n).into_bytes())
+  context = each(0, 1)
+  expect reported(samples.packed(texts), "a", context) == reported_plainly(texts, "a", context)
+}
+
 // A checksum stops accidents, but anyone can work one out for bytes that they've changed.
 test "a forged archive can't crash a search or an unpacking" (changes: List<(u16, u8)>) {
   texts = [concat(["a b.\n".repeat(400), "Llanfairpwllgwyngyll a"]), []].list()
