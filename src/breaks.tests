@@ -2,7 +2,7 @@ test "skipping stops before the code that has the last newline wanted" {
   few = Breaks(2, 3, [Break { rank: 0, newlines: 1 }, Break { rank: 2, newlines: 2 }])
   coded: List<u8> = [1, 0, 1, 2, 0, 1]
   expect List.filled_by(4, n => few.skip(coded, 0, 6, n + 1)) == [(1, 0), (3, 1), (3, 1), (6, 3)]
-  expect few.skip([2, 1], 0, 2, 9) fails dense.BadCode {}
+  expect few.skip([2, 2, 0], 0, 3, 9) fails dense.BadCode {}
 }
 
 type Rank = Int where 0 <= it < 1000
@@ -15,10 +15,11 @@ test "skipping agrees with a count that takes one token at a time" (
   limit: u8,
 ) {
   token_count = if split == 256 { 256 } else { 1000 }
-  break_ranks = Set.of(broken.map(rank => rank % token_count)).keys().sorted()
+  spread = each(token_count, 12)  // In prose, the breaks have the lowest ranks.
+  break_ranks = Set.of(broken.map(rank => rank % spread)).keys().sorted()
   breaks =
     Breaks(split, token_count, break_ranks.map(rank => Break { rank, newlines: 1 + rank % 3 }))
-  ranks = (others + broken + others).repeat(3).map(rank => rank % token_count)
+  ranks = (others.map(rank => rank % token_count) + broken.map(rank => rank % spread)).repeat(4)
   coded = ranks.flat_map(rank => dense.encode(split, rank))
   from = Int(bounds.0) % (coded.size + 1)
   to = coded.size - Int(bounds.1) % (coded.size - from + 1)

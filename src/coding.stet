@@ -1,5 +1,6 @@
 // Turns whole texts into codes and back. These loops do what `dense.encode` and `dense.decode` do,
 // without a branch on the size of each code, which a processor can't predict.
+import masks
 import ./dense { Split }
 import ./tally
 import ./vocabulary { Vocabulary, slot_size }
@@ -81,18 +82,28 @@ simd fn encode_run(
   (ids.size, at)
 }
 
-// Codes are decoded this many bytes at a time, into a buffer that has room for any short tokens.
-const run_size = 128
-const buffer_size = (run_size + 1) * slot_size
+// Codes are decoded 64 bytes at a time, into a buffer that has room for any short tokens.
+const buffer_size = 65 * slot_size
 
 // Turns a series of codes into text.
 pub type Decoder {
   split: Split,
+  // What a byte adds to the rank of a code, when it's one or two before the stopper.
+  seconds: [u32; 256] = [0; 256],
+  thirds: [u32; 256] = [0; 256],
   is_after_word: Bool = false,
   buffer: [u8; buffer_size] = [0; buffer_size],
 }
 
-pub fn Decoder.new(split: Split) -> Decoder { Decoder { split } }
+pub fn Decoder.new(split: Split) -> Decoder {
+  var decoder = Decoder { split }
+  for byte in split..256 {
+    decoder.seconds[byte] = u32((byte - split + 1) * split)
+    decoder.thirds[byte] = u32((byte - split + 1) * split * (256 - split))
+  }
+
+  decoder
+}
 
 // The next token doesn't follow on from the last one.
 pub fn Decoder.restart(edit self) { @is_after_word = false }
@@ -103,44 +114,58 @@ pub fn Decoder.put(edit self, token: [u8], is_word: Bool, edit out: List<u8>) {
   @is_after_word = is_word
 }
 
-// Appends the tokens of the codes from `from` on, for as long as they're short and are in `words`.
-// Returns where the first code that's left starts.
+// Appends the tokens of the codes in `from..to`, for as long as they have codes of up to 3 bytes,
+// are short and are in `words`. Returns where the first code that's left starts.
 pub simd fn Decoder.decode_run(
   edit self,
   words: Vocabulary,
   coded: [u8],
   from: Size,
+  to: Size,
   edit out: List<u8>,
 ) -> Size {
-  (split, slots) = (@split, words.slots[..words.size * slot_size])
-  var number = 0, after_word = Int(@is_after_word), at = from, is_stuck = false
-  while at < coded.size and not is_stuck {
-    var size: Size = 0
-    end = min(at + run_size, coded.size)
-    while at < end {
-      // A continuer goes through the same steps as a stopper, and writes nothing that's kept.
-      byte = coded[at]
-      stopper_mask = -Int(byte < split)
-      rank = number * split + byte
-      place = (rank & stopper_mask) * slot_size
-      if number > words.size or place + slot_size > slots.size { break }
-      slot = slots[place..place + slot_size]
-      shape = Int(slot[slot_size - 1]) & stopper_mask
-      if (shape & 15) | ~stopper_mask == 0 { break }
-      is_word = shape >> 7
+  require from <= to <= coded.size
+
+  (last_stopper, slots) = (u8(@split - 1), words.slots[..words.size * slot_size])
+  var at = from, after_word = Int(@is_after_word)
+  while at < to {
+    // Two stoppers go before the block, so that every code can be read as three bytes.
+    var block = [u8(0); 66]
+    if at + 64 <= coded.size {
+      block[2..].copy_from(coded[at..at + 64])
+    } else {
+      block[2..2 + coded.size - at].copy_from(coded[at..])
+    }
+
+    // This leaves a bit for each stopper that's before `to`, and before any three continuers.
+    var ends = masks.bitmask_x64(i => block[2 + i] <= last_stopper)
+    if to - at < 64 { ends &= (u64(1) << (to - at)) - 1 }
+    too_long = ~ends & (~ends >> 1) & (~ends >> 2)
+    ends &= (too_long -% 1) & ~too_long
+    if ends == 0 { break }
+
+    var left = ends, size: Size = 0
+    while left != 0 {
+      last = masks.first_set_bit(left)
+      second = @seconds[block[last + 1]]
+      third = @thirds[block[last]] & (0 -% u32(second != 0))
+      place = (Int(block[last + 2]) + second + third) * slot_size
+      if place >= slots.size { break }
+      shape = Int(slots[place + slot_size - 1])
+      if shape & 15 == 0 { break }
       @buffer[size] = ' '
-      size += is_word & after_word
-      @buffer[size..size + slot_size].copy_from(slot)
+      size += (shape >> 7) & after_word
+      @buffer[size..size + slot_size].copy_from(slots[place..place + slot_size])
       size += shape & 15
-      after_word = (after_word & ~stopper_mask) | is_word
-      number = (number * (256 - split) + (byte - split) + 1) & ~stopper_mask
-      at += 1
+      after_word = shape >> 7
+      left = masks.clear_first_set_bit(left)
     }
 
     out.extend(@buffer[..size])
-    is_stuck = at < end
+    at += (ends ^ left).bit_width()
+    if left != 0 { break }
   }
 
   @is_after_word = after_word == 1
-  if number > 0 { from + dense.code_start(split, coded[from..], at - from) } else { at }
+  at
 }

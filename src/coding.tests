@@ -8,12 +8,12 @@ const numbered: Vocabulary = vocabulary_of(words.map(word => word.bytes))
 // Decodes as a speller does, with the proved decoder for what the fast one leaves.
 fn decode(split: Split, known: Vocabulary, coded: [u8]) -> List<u8> {
   var out = List<u8>(), decoder = Decoder(split)
-  var at = decoder.decode_run(known, coded, 0, edit out)
+  var at = decoder.decode_run(known, coded, 0, coded.size, edit out)
   while at < coded.size {
     (rank, end) = dense.decode(split, known.size, coded, at) else fail BadCode {}
-    expect known.spelling(rank).size >= slot_size
+    expect known.spelling(rank).size >= slot_size or end - at > 3
     decoder.put(known.spelling(rank), known.is_word(rank), edit out)
-    at = decoder.decode_run(known, coded, end, edit out)
+    at = decoder.decode_run(known, coded, end, coded.size, edit out)
   }
 
   out

@@ -127,15 +127,6 @@ pub fn code_start(split: Split, coded: [u8], at: Size) -> Size {
   start
 }
 
-// Returns the byte before `at` and the 64 from there on, with a stopper for any that's missing.
-pub fn padded_block(coded: [u8], at: Size) -> [u8; 65] {
-  var block = [u8(0); 65]
-  if at > 0 { block[0] = coded[at - 1] }
-  rest = coded[at..].first_items(64)
-  block[1..1 + rest.size].copy_from(rest)
-  block
-}
-
 // Returns the first place, from `from` on, where a code starts and the bytes are `wanted`. Nothing
 // is decoded. The bytes alone aren't enough, since a short code is also the end of longer ones.
 pub simd fn find(split: Split, coded: [u8], wanted: [u8], from: Size) -> Size? {

@@ -47,7 +47,7 @@ pub fn Reader.read_line(
     if not @rest().is_empty() { out.extend(@rest()) }
     start = @at
     @skip_codes(@newsletter.coded.size, 1)
-    speller.spell(@newsletter.coded[start..@at], edit out)
+    speller.spell(@newsletter.coded, start, @at, edit out)
     @take_token(edit speller)
   }
 

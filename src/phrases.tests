@@ -8,7 +8,7 @@ fn found_in(newsletter: Newsletter, edit speller: Speller, text: [u8]) -> List<I
   query = phrase.encode(edit speller) else return List<Int>()
   query.matches(edit speller, newsletter.coded).map(at => {
     var through_core = List<u8>()
-    speller.spell(newsletter.coded[..at + query.codes.size], edit through_core)
+    speller.spell(newsletter.coded, 0, at + query.codes.size, edit through_core)
     through_core.size + phrase.tail.size - text.size
   })
 }

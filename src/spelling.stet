@@ -10,7 +10,7 @@ import ./tokens
 import ./vocabulary { Vocabulary }
 
 // Unpacking this many tokens in advance pays off once there's one more byte of codes to decode.
-const tokens_worth_a_byte = 12
+const tokens_worth_a_byte = 8
 
 // Returns the tokens that are worth unpacking, to decode about so many bytes.
 pub fn common_tokens(packed: Archive, coded_size: Size) -> Vocabulary {
@@ -84,23 +84,24 @@ pub inline fn Speller.decode_at(self, coded: [u8], at: Size) -> (Size, Size) {
   dense.decode(@packed.index.split, @packed.index.token_count, coded, at) else fail Problem.damaged
 }
 
-// Appends the text that the codes stand for, with the spaces between its words put back.
-pub fn Speller.spell(edit self, coded: [u8], edit out: List<u8>) {
+// Appends the text that the codes in `from..to` stand for, with the spaces between its words put
+// back.
+pub fn Speller.spell(edit self, coded: [u8], from: Size, to: Size, edit out: List<u8>) {
   @decoder.restart()
-  var at = @decoder.decode_run(@common, coded, 0, edit out)
-  while at < coded.size {
-    (rank, end) = @decode_at(coded, at)
+  var at = @decoder.decode_run(@common, coded, from, to, edit out)
+  while at < to {
+    (rank, end) = @decode_at(coded[..to], at)
     @fetch(rank)
     token = token_of(@common, @fetched, @first_fetched, rank)
     @decoder.put(token.spelling, token.is_word, edit out)
-    at = @decoder.decode_run(@common, coded, end, edit out)
+    at = @decoder.decode_run(@common, coded, end, to, edit out)
   }
 }
 
 pub fn Speller.text_of(edit self, newsletter: Newsletter) -> List<u8> {
   var text = List<u8>()
   text.reserve(min(newsletter.text_size, 16 * newsletter.coded.size))
-  @spell(newsletter.coded, edit text)
+  @spell(newsletter.coded, 0, newsletter.coded.size, edit text)
   if text.size != newsletter.text_size { fail Problem.damaged }
   text
 }

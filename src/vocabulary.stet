@@ -70,7 +70,7 @@ pub simd fn Vocabulary.read(edit self, stored: [u8], count: Size) -> Size {
     (shared, added) = (Int(header >> 4) & max_shared, Int(header) & long_size)
     if shared > size or shared + added == 0 { fail Invalid {} }
     head &= (u64(1) << (8 * shared)) - 1
-    if shared + added < max_short_size and at + 17 <= stored.size {
+    if added < long_size and shared + added <= max_short_size and at + 17 <= stored.size {
       edit slot = @slots[rank * slot_size..(rank + 2) * slot_size]
       head |= stored.load_le64(at + 1) <<% (8 * shared)
       slot[shared..shared + 16].copy_from(stored[at + 1..at + 17])
