@@ -22,13 +22,15 @@ pub fn short_codes(split: Split, count: Size) -> List<u32> {
   codes
 }
 
-// The rank of each token id, and its short code, or 0 if it has none.
-pub type Encoder { split: Split, ranks: List<u32>, codes: List<u32> }
+// The short code of each token id, or 0 if it has none. The ranks are kept only if some have none.
+pub type Encoder { split: Split, codes: List<u32>, ranks: List<u32> }
 
 pub fn Encoder.new(split: Split, take ranks: List<u32>, codes_by_rank: [u32]) -> Encoder {
-  var codes = ranks.map(rank => codes_by_rank.get(rank) else 0)
+  kept = if (ranks.max() else 0) < codes_by_rank.size { List<u32>() } else { copy ranks }
+  var codes = ranks
+  for edit code in codes { code = codes_by_rank.get(code) else 0 }
   if edit codes.get(tally.escape) is some(code) { code = 0 }
-  Encoder { split, ranks, codes }
+  Encoder { split, codes, ranks: kept }
 }
 
 // A code is stored as 4 bytes, whatever its size.

@@ -22,7 +22,7 @@ fn decode(split: Split, known: Vocabulary, coded: [u8]) -> List<u8> {
 fn encoded(split: Split, ranks: [u32], short: [u16], escaped: [u32]) -> List<u8> {
   var out = List<u8>()
   Encoder(split, ranks.list(), short_codes(split, ranks.size))
-    .encode(tally.Ids { short, escaped }, edit out)
+    .encode(tally.Ids { short: short.list(), escaped: escaped.list() }, edit out)
   out
 }
 

@@ -20,13 +20,13 @@ const pages_per_job = 128
 const text_per_job = 256 * 1024
 
 pub type Packer { tally: Tally, drafts: List<Draft> }
-type Draft { number: Size, name: Name, text_size: Size, tokens: tally.Span }
+type Draft { number: Size, name: Name, text_size: Size, ids: tally.Ids }
 
 pub fn Packer.new() -> Packer { Packer { tally: Tally(), drafts: [] } }
 
 // The archive has its newsletters in order of `number`, whichever packer each went to.
 pub fn Packer.add(edit self, number: Size, name: Name, text: [u8]) {
-  @drafts.push(Draft { number, name, text_size: text.size, tokens: @tally.add(text) })
+  @drafts.push(Draft { number, name, text_size: text.size, ids: @tally.add(text) })
 }
 
 // No more can be added after this.
@@ -112,7 +112,7 @@ pub fn Plan.make(self, job: Job) -> Piece {
       piece.bytes.reserve(text_per_job / 2 - 8192)
       for (owner, draft) in @drafts[start..end] {
         coded.clear()
-        @encoders[owner].encode(@tallies[owner].ids_in(draft.tokens), edit coded)
+        @encoders[owner].encode(draft.ids, edit coded)
         newsletters.write(draft.name, draft.text_size, coded, @index.breaks, edit piece.bytes)
         piece.end_part()
       }

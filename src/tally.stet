@@ -1,5 +1,5 @@
 // Numbers the distinct tokens of some texts in the order that they're first seen, counts their
-// uses, and keeps each text as a list of those numbers, or ids.
+// uses, and turns each text into a list of those numbers, or ids.
 import ./tokens { Window, window_size }
 
 const max_short_size = 15
@@ -18,10 +18,7 @@ pub inline fn Entry.is_long(self) -> Bool { @high >> 56 == long_mark }
 pub const escape = 0xffff
 
 // The tokens of one text.
-pub data Ids { short: [u16], escaped: [u32] }
-
-// Where a tally keeps the tokens of one text.
-pub type Span { start: Size, end: Size, escaped_start: Size, escaped_end: Size }
+pub data Ids { short: List<u16> = [], escaped: List<u32> = [] }
 
 // Nearly all tokens are short. Those are found by a hash table of ids, which is at most half full.
 // No token has the id 0, which marks an empty slot, or the id `escape`.
@@ -30,8 +27,6 @@ pub type Tally {
   slots: List<u32> = List.filled_by(4 * window_size, _ => u32(0)),
   long_ids: Map<List<u8>, u32> = Map(),
   long_spellings: Map<u32, List<u8>> = Map(),
-  short_ids: List<u16> = [],
-  escaped_ids: List<u32> = [],
 }
 
 pub fn Tally.new() -> Tally { Tally {} }
@@ -69,13 +64,6 @@ pub fn Tally.spelling(self, id: u32) -> List<u8> {
 // Frees what's needed only for adding texts. No more can be added.
 pub fn Tally.finish(edit self) { (@slots, @long_ids) = ([], Map()) }
 
-pub fn Tally.ids_in(self, span: Span) -> Ids {
-  Ids {
-    short: @short_ids[span.start..span.end],
-    escaped: @escaped_ids[span.escaped_start..span.escaped_end],
-  }
-}
-
 // The tables are larger than the processor's caches, so an entry is fetched this many tokens early,
 // and its slot as many before that.
 const lookahead = 16
@@ -93,27 +81,29 @@ type Batch {
   misses: [u16; batch_size] = [0; batch_size],
 }
 
-pub fn Tally.add(edit self, text: [u8]) -> Span {
-  (start, escaped_start) = (@short_ids.size, @escaped_ids.size)
+pub fn Tally.add(edit self, text: [u8]) -> Ids {
+  var ids = Ids {}
+  ids.short.reserve(text.size / 4)
   var window = Window(), batch = Batch {}, from: Size = 0
   while from < text.size {
     count = window.cut(text, from)
     if count > 0 {
-      @add_window(window, count, edit batch)
+      @add_window(window, count, edit batch, edit ids)
       from += window.starts[count]
     } else {
       (end, next) = tokens.cut_one(text, from)
       id = @id_of_long(text[from..end])
-      short_id = @count_use(id)
-      @short_ids.push(short_id)
+      short_id = @count_use(id, edit ids.escaped)
+      ids.short.push(short_id)
       from = next
     }
   }
 
-  Span { start, end: @short_ids.size, escaped_start, escaped_end: @escaped_ids.size }
+  ids.short.shrink_to_fit()
+  ids
 }
 
-fn Tally.add_window(edit self, window: Window, count: Size, edit batch: Batch) {
+fn Tally.add_window(edit self, window: Window, count: Size, edit batch: Batch, edit ids: Ids) {
   @make_room(count)
   make_keys(window, count, slot_bits(@slots), edit batch)
   miss_count = count_those_at_home(count, @slots, edit @entries, edit batch)
@@ -124,10 +114,10 @@ fn Tally.add_window(edit self, window: Window, count: Size, edit batch: Batch) {
       @id_of_short(batch.lows[i], batch.highs[i], batch.homes[i])
     }
 
-    batch.ids[i] = @count_use(id)
+    batch.ids[i] = @count_use(id, edit ids.escaped)
   }
 
-  @short_ids.extend(batch.ids[..count])
+  ids.short.extend(batch.ids[..count])
 }
 
 simd fn make_keys(window: Window, count: Size, bits: SlotBits, edit batch: Batch) {
@@ -201,10 +191,10 @@ inline fn look_ahead(i: Size, slots: [u32], entries: [Entry], edit batch: Batch)
 }
 
 // Returns what stands for the id among the short ones.
-inline fn Tally.count_use(edit self, id: u32) -> u16 {
+inline fn Tally.count_use(edit self, id: u32, edit escaped: List<u32>) -> u16 {
   @entries[id].uses += 1
   if id < escape { return u16(id) }
-  @escaped_ids.push(id)
+  escaped.push(id)
   escape
 }
 
@@ -255,7 +245,6 @@ fn Tally.grow(edit self, more: Size) {
   // A page that's read before it's written has to be mapped twice, which interrupts every core.
   @slots = List.filled_by(slot_count, _ => u32(0))
   @entries.reserve(slot_count / 2 - @entries.size)
-  @short_ids.reserve(1 << 22)
   for id, entry in @entries {
     if 0 < entry.high >> 56 <= max_short_size {
       at = @find_slot(entry.low, entry.high, home_of(entry.low, entry.high, slot_bits(@slots)))

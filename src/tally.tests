@@ -1,8 +1,7 @@
 import ./plain
 
 fn Tally.ids_of(edit self, text: [u8]) -> List<u32> {
-  span = @add(text)
-  ids = @ids_in(span)
+  ids = @add(text)
   var escaped = ids.escaped.reversed()
   ids.short.map(id => if id == escape {
     escaped.pop() else panic("it was listed")
