@@ -174,6 +174,10 @@ pub fn Archive.with_newsletter<T: Owned, E>(
   use(newsletters.parse(number, bytes))
 }
 
+pub fn Archive.size_of_pages(self, first_page: Size, end_page: Size) -> Size {
+  @index.start_of(1 + end_page) - @index.start_of(1 + first_page)
+}
+
 // Adds the tokens of the pages `first_page..end_page` to `words`.
 pub fn Archive.read_pages(self, first_page: Size, end_page: Size, edit words: Vocabulary) {
   var bytes = List<u8>()

@@ -29,7 +29,7 @@ pub type Speller {
   common: read Vocabulary,
   fetched: Vocabulary = Vocabulary(),
   first_fetched: Size = 0,
-  fetch_count: Size = 0,
+  bytes_fetched: Size = 0,
   decoder: Decoder,
 }
 
@@ -67,8 +67,8 @@ pub inline fn Speller.token(self, rank: Size) -> Token {
 fn Speller.read_page_of(edit self, rank: Size) {
   index = @packed.index
   page = rank / index.page_size
-  @fetch_count += 1
-  (first, end) = if @fetch_count > index.page_count() {
+  @bytes_fetched += @packed.size_of_pages(page, page + 1)
+  (first, end) = if @bytes_fetched > @packed.size_of_pages(0, index.page_count()) {
     (0, index.page_count())
   } else {
     (page, page + 1)
