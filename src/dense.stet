@@ -130,8 +130,8 @@ pub fn code_start(split: Split, coded: [u8], at: Size) -> Size {
 // Returns the first place, from `from` on, where a code starts and the bytes are `wanted`. Nothing
 // is decoded. The bytes alone aren't enough, since a short code is also the end of longer ones.
 pub simd fn find(split: Split, coded: [u8], wanted: [u8], from: Size) -> Size? {
-  tested claim if result is some(at) { from <= at and is_match(split, coded, wanted, at) }
-  tested claim every skipped in from..(result else coded.size + 1) {
+  claim if result is some(at) { from <= at and is_match(split, coded, wanted, at) }
+  claim every skipped in from..(result else coded.size + 1) {
     not is_match(split, coded, wanted, skipped)
   }
 
@@ -140,23 +140,71 @@ pub simd fn find(split: Split, coded: [u8], wanted: [u8], from: Size) -> Size? {
 
   // Two bytes in a row are tested at 63 places at once, which rules out nearly all of them.
   second = telling_byte(split, wanted)
-  first = max(second - 1, 0)
-  (first_byte, second_byte) = (wanted[first], wanted[second])
   var next = from
   while next + 64 + wanted.size <= coded.size {
-    block = coded[next + first..next + first + 64]
-    var places = masks.bitmask_x64(k => block[k] == first_byte)
-      & (masks.bitmask_x64(k => block[k] == second_byte) >> (second - first))
-    while places != 0 {
-      at = next + masks.first_set_bit(places)
-      if is_code_start(split, coded, at) and coded[at..].starts_with(wanted) { return at }
-      places = masks.clear_first_set_bit(places)
-    }
+    invariant from <= next
+      and every skipped in from..next { not is_match(split, coded, wanted, skipped) }
 
+    places = possible_places(coded, wanted, second, next)
+    if first_match(split, coded, wanted, next, places) is some(at) { return at }
     next += 63
   }
 
   find_plainly(split, coded, wanted, next)
+}
+
+// Has a bit for each place from `start` on that has the phrase's byte `second` and the one before.
+inline fn possible_places(coded: [u8], wanted: [u8], second: Size, start: Size) -> u64 {
+  require second < wanted.size, start + 64 + wanted.size <= coded.size
+
+  claim every k in 0..63 {
+    if appears_at(coded, wanted, start + k) { has_bit(result, k) }
+  }
+
+  first = max(second - 1, 0)
+  (first_byte, second_byte) = (wanted[first], wanted[second])
+  block = coded[start + first..start + first + 64]
+  firsts = masks.bitmask_x64(k => block[k] == first_byte)
+  seconds = masks.bitmask_x64(k => block[k] == second_byte)
+  with_seconds(firsts, seconds, second - first)
+}
+
+inline fn with_seconds(firsts: u64, seconds: u64, apart: Int) -> u64 {
+  require 0 <= apart <= 1
+
+  claim every k in 0..63 {
+    has_bit(result, k) == (has_bit(firsts, k) and has_bit(seconds, k + apart))
+  }
+
+  firsts & (seconds >> apart)
+}
+
+// Returns the first of the places, counted from `start`, that has a match.
+inline fn first_match(split: Split, coded: [u8], wanted: [u8], start: Size, places: u64) -> Size? {
+  require start + 64 <= coded.size
+
+  claim if result is some(at) {
+    start <= at < start + 64 and is_match(split, coded, wanted, at)
+  }
+
+  claim every at in start..(result else start + 64) {
+    not (has_bit(places, at - start) and is_match(split, coded, wanted, at))
+  }
+
+  var left = places
+  while left != 0 {
+    invariant every i in start..start + 64 {
+      if has_bit(places, i - start) and is_match(split, coded, wanted, i) {
+        has_bit(left, i - start)
+      }
+    }
+
+    at = start + masks.first_set_bit(left)
+    if is_code_start(split, coded, at) and coded[at..].starts_with(wanted) { return at }
+    left = masks.clear_first_set_bit(left)
+  }
+
+  none
 }
 
 // The longer a code, the rarer its token. So this picks the end of a long code if there is one.
