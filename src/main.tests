@@ -51,6 +51,16 @@ test "unpacking stops at a file with other text, and keeps those before it" with
   })
 }
 
+test "unpacking stops at a file that's in place of a folder, and keeps those before it"
+    with scenarios {
+  with_archive_of_two(() => {
+    expect run_command("pack june.txt 1947/may.txt -o both.pack") == CommandResult {}
+    write_file("out/1947", "in the way")
+    expect run_command("unpack both.pack --into out").exit_code == 2
+    expect read_file("out/june.txt") == june and read_file("out/1947") == "in the way"
+  })
+}
+
 test "packing replaces an archive, but not a newsletter or an input" with scenarios {
   with_archive_of_two(() => {
     expect run_command("pack -o june.txt 1947/may.txt")

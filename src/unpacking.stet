@@ -37,7 +37,8 @@ pub fn unpack(opened: Archive, into: Path) {
   // From the first name that's taken on, they go one at a time, so as to stop at the right one.
   var saved = all.find_where(newsletter => not is_free(folder, newsletter.name)) else all.size
   _ = save_together(opened, words, all[..saved], folder) catch e {
-    if e is not io.Error { reason: :exists | :too_many, .. } { fail e }
+    // Whatever else was in the way will be found again. A failed disk may not fail twice.
+    if e is io.Error { reason: :other | :full, .. } { fail e }
     saved = 0
   }
 
