@@ -9,7 +9,8 @@ import ./ranking
 import ./tokens
 import ./vocabulary { Vocabulary }
 
-// Unpacking this many tokens in advance pays off once there's one more byte of codes to decode.
+// As measured, the tokens with codes of one size are worth unpacking together once there's a byte
+// of codes to decode for every so many of them.
 const tokens_worth_a_byte = 8
 
 // Returns the tokens that are worth unpacking, to decode about so many bytes.

@@ -76,7 +76,7 @@ type Batch {
   highs: [u64; batch_size] = [0; batch_size],
   homes: [u32; batch_size] = [0; batch_size],
   candidates: [u32; batch_size] = [0; batch_size],
-  sizes: [u16; batch_size] = [0; batch_size],
+  ends: [u16; batch_size] = [0; batch_size],
   ids: [u16; batch_size] = [0; batch_size],
   misses: [u16; batch_size] = [0; batch_size],
 }
@@ -120,6 +120,8 @@ fn Tally.add_window(edit self, window: Window, count: Size, edit batch: Batch, e
   ids.short.extend(batch.ids[..count])
 }
 
+// Works out each token's `low`, `high` and home. It goes in whole groups, so it also works on some
+// junk after the last token. That may wrap, and is never counted.
 simd fn make_keys(window: Window, count: Size, bits: SlotBits, edit batch: Batch) {
   require count <= window_size
 
@@ -128,15 +130,14 @@ simd fn make_keys(window: Window, count: Size, bits: SlotBits, edit batch: Batch
       start = Int(window.starts[i])
       batch.lows[i] = window.bytes.load_le64(start)
       batch.highs[i] = window.bytes.load_le64(start + 8)
-      batch.sizes[i] = u16.wrap(window.end_of(i))
+      batch.ends[i] = u16.wrap(window.end_of(i))
     }
   }
 
-  // The last few lanes are junk, which is never counted.
   for first in 0..count by 8 {
     var lows = [u64(0); 8], highs = [u64(0); 8], sizes = [u64(0); 8]
     for k in 0..8 {
-      sizes[k] = u64(batch.sizes[first + k] -% window.starts[first + k])
+      sizes[k] = u64(batch.ends[first + k] -% window.starts[first + k])
     }
 
     for k in 0..8 { lows[k] = batch.lows[first + k] }

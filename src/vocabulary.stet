@@ -1,7 +1,7 @@
 // The distinct tokens of an archive, listed by rank (see ranking.stet).
 //
-// It's stored with each token as what it adds to the start of the one before it.
-// Tokens are mostly in alphabetical order, so most share a few bytes.
+// It's stored in pages, where each token is what it adds to the start of the one before it. Tokens
+// are mostly in alphabetical order, so most share a few bytes. A page's first token shares none.
 //
 //   1 byte   bit 7: the token is a word
 //            bits 4 to 6: how many bytes it shares with the one before
