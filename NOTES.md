@@ -2,6 +2,7 @@
 
 ## Open questions
 - **Should a phrase be found where the typist broke it across two lines, or capitalized it differently?** SPEC.md asks for the matches that a search of the original would find, so the search is exact: "village hall" finds neither "Village Hall" nor a "village" that ends one line with "hall" on the next.
+- **Must a command refuse an archive that's damaged in a part that it doesn't need?** It does, by rule 5, so `show` and a search for a word that's nowhere read the whole archive. Without that they would take about half as long.
 - **What is a word?** SPEC.md doesn't say. Here it's a run of letters, digits and combining accents, in any alphabet. An apostrophe, a hyphen or an underscore ends a word, so "Smith" is found in "Smith's".
 
 ## What must always hold
@@ -19,7 +20,10 @@
 - A line ends at LF. A CR before that is kept and printed.
 - Text is read as UTF-8, and any byte that isn't valid there as Latin-1. Nothing is converted, so an "é" in a phrase finds only an "é" in the same encoding.
 - The coded text that the split makes shortest is the codes alone, without the vocabulary or the line counts. If several splits tie, the one with the fewest ending values is chosen.
+- Words that are used equally often get the shorter codes in alphabetical order.
 - A newsletter's name is its path as typed, without a leading "/", any "." part, or anything up to its last "..". `pack` refuses files whose names would clash, and doesn't look inside folders.
 - Only names and text are kept, and not dates or permissions.
 - `pack` replaces its output only if that's an archive or an empty file, and isn't one of its inputs.
 - `unpack` accepts a file that's already there with the same text. It stops at one with other text, or at a link, and keeps what it has restored so far.
+- `unpack` saves new files in batches, so if it's stopped or a save fails, the ones that are in place may not be the first in the archive. With more than 32 files or folders, it waits for all that anyone has written to that disk.
+- Archives from the first version of the program can still be used. That version refuses the archives that this one packs.
