@@ -7,6 +7,8 @@
 //   rank 0   [0]         rank 200   [200, 0]         rank 11,400   [200, 200, 0]
 //   rank 199 [199]       rank 400   [201, 0]
 
+part proofs/dense
+
 import masks
 
 // How many of the 256 byte values are stoppers.
@@ -29,8 +31,46 @@ pub spec fn code_of(split: Split, rank: Int) -> [u8] {
   continuers(split, rank / split) + [u8.wrap(rank % split)]
 }
 
+// With no continuers, there are only 256 codes.
+pub spec fn has_code(split: Split, rank: Int) -> Bool { 0 <= rank and (split < 256 or rank < 256) }
+
+// The codes of some ranks, one after another.
+pub spec fn codes_of(split: Split, ranks: [Int]) -> [u8] {
+  last = ranks.last() else return []
+  codes_of(split, ranks[..ranks.size - 1]) + code_of(split, last)
+}
+
+// What the continuers just before `at` count up to.
+pub spec fn number_before(split: Split, coded: [u8], at: Int) -> Int {
+  claim result >= 0
+
+  if not (0 < at <= coded.size) or coded[at - 1] < split { return 0 }
+  number_before(split, coded, at - 1) * (256 - split) + (coded[at - 1] - split) + 1
+}
+
+// The rank of the code whose stopper is at `last`.
+pub spec fn rank_ending_at(split: Split, coded: [u8], last: Int) -> Int {
+  number_before(split, coded, last) * split + (coded.get(last) else 0)
+}
+
+// What coded text means: the ranks of the codes whose last bytes are in `from..to`.
+pub spec fn ranks_in(split: Split, coded: [u8], from: Int, to: Int) -> [Int] {
+  if not (0 <= from < to <= coded.size) { return [] }
+  earlier = ranks_in(split, coded, from, to - 1)
+  if coded[to - 1] < split { earlier + [rank_ending_at(split, coded, to - 1)] } else { earlier }
+}
+
+// Any ranks are read back from their codes.
+pub proof fn codes_read_back(split: Split, ranks: [Int]) {
+  require every rank in ranks { has_code(split, rank) }
+
+  claim ranks_in(split, codes_of(split, ranks), 0, codes_of(split, ranks).size) == ranks
+
+  reads_back_before(split, ranks, codes_of(split, ranks))
+}
+
 pub fn encode(split: Split, rank: Size) -> List<u8> {
-  require split < 256 or rank < 256  // With no continuers, there are only 256 codes.
+  require split < 256 or rank < 256
 
   claim result == code_of(split, rank)
 
@@ -58,9 +98,26 @@ pub fn decode(split: Split, ranks: Count, coded: [u8], at: Size) -> (Size, Size)
     rank < ranks and at < end <= coded.size and coded[at..end] == code_of(split, rank)
   }
 
+  // It refuses no other code.
+  claim if is_code_start(split, coded, at) {
+    every last in at..coded.size {
+      if coded[last] < split and are_continuers(split, coded, at, last) {
+        if rank_ending_at(split, coded, last) < ranks {
+          result is some((rank, end))
+            and rank == rank_ending_at(split, coded, last)
+            and end == last + 1
+        } else {
+          result is none
+        }
+      }
+    }
+  }
+
   var number = 0
   for i in at..coded.size {
     invariant 0 <= number <= ranks and coded[at..i] == continuers(split, number)
+    invariant every k in at..i { coded[k] >= split }
+    invariant if is_code_start(split, coded, at) { number == number_before(split, coded, i) }
 
     byte = Int(coded[i])
     if byte < split {
@@ -69,10 +126,24 @@ pub fn decode(split: Split, ranks: Count, coded: [u8], at: Size) -> (Size, Size)
     }
 
     number = number * (256 - split) + (byte - split) + 1
-    if number >= ranks { return none }
+    if number >= ranks {
+      prove every last in i + 1..coded.size {
+        if are_continuers(split, coded, at, last) {
+          rank_ending_at(split, coded, last) >= number_before(split, coded, i + 1)
+        }
+      } by {
+        numbers_grow(split, coded, i + 1, last)
+      }
+
+      return none
+    }
   }
 
   none
+}
+
+pub spec fn are_continuers(split: Split, coded: [u8], from: Int, to: Int) -> Bool {
+  0 <= from and to <= coded.size and every i in from..to { coded[i] >= split }
 }
 
 // No two ranks share a code, so a code can only be decoded as the rank that it was made for.
@@ -242,14 +313,8 @@ pub spec fn is_match(split: Split, coded: [u8], wanted: [u8], at: Int) -> Bool {
   0 <= at <= coded.size and appears_at(coded, wanted, at) and (at == 0 or coded[at - 1] < split)
 }
 
-// The codes of some ranks, one after another.
-spec fn codes_of(split: Split, ranks: [Size]) -> [u8] {
-  last = ranks.last() else return []
-  codes_of(split, ranks[..ranks.size - 1]) + code_of(split, last)
-}
-
 // In a text made of real codes, what comes before a match is a whole number of those codes.
-pub proof fn no_match_starts_inside_a_code(split: Split, ranks: [Size], wanted: [u8], at: Int) {
+pub proof fn no_match_starts_inside_a_code(split: Split, ranks: [Int], wanted: [u8], at: Int) {
   require is_match(split, codes_of(split, ranks), wanted, at)
 
   claim any count in 0..ranks.size + 1 { at == codes_of(split, ranks[..count]).size }
@@ -259,10 +324,4 @@ pub proof fn no_match_starts_inside_a_code(split: Split, ranks: [Size], wanted: 
     only_continuers(split, ranks[ranks.size - 1] / split)
     no_match_starts_inside_a_code(split, earlier, [], at)
   }
-}
-
-proof fn only_continuers(split: Split, number: Int) {
-  claim every byte in continuers(split, number) { byte >= split }
-
-  if number > 0 and split < 256 { only_continuers(split, (number - 1) / (256 - split)) }
 }
