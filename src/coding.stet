@@ -1,5 +1,7 @@
 // Turns whole texts into codes and back. These loops do what `dense.encode` and `dense.decode` do,
 // without a branch on the size of each code, which a processor can't predict.
+part proofs/coding
+
 import masks
 import ./dense { Split }
 import ./tally
@@ -8,29 +10,95 @@ import ./vocabulary { Vocabulary, slot_size }
 // Long texts are coded in blocks of this many tokens.
 const block_size = 1024
 
-// Returns the codes of up to 3 bytes among the first `count`, each with its size in the top byte.
+// A short code has up to 3 bytes, and is kept in a number that has its size in the top byte.
+pub spec fn is_short_code(split: Split, rank: Int, short: u32) -> Bool {
+  code = dense.code_of(split, rank)
+  code.size == short >> 24
+    and code.size <= 3
+    and every i in 0..code.size { code[i] == byte_of(short, i) }
+}
+
+spec fn byte_of(number: u32, i: Int) -> Int {
+  match i {
+    0 => number & 255
+    1 => (number >> 8) & 255
+    else => (number >> 16) & 255
+  }
+}
+
+// Returns the short codes among the first `count`.
 pub fn short_codes(split: Split, count: Size) -> List<u32> {
+  claim every rank, code in result { is_short_code(split, rank, code) }
+
   var codes = List<u32>()
   codes.reserve(count + split)
   for first in 0..count by split {
+    invariant codes.size == first
+    invariant every rank, code in codes { is_short_code(split, rank, code) }
+
     code = dense.encode(split, first)
     if code.size > 3 { break }
-    shape = u32(code.load_le64_padded()) | (u32(code.size) << 24)
-    for stopper in 0..split { codes.push(shape | (u32(stopper) << (8 * (code.size - 1)))) }
+    for stopper in 0..split {
+      invariant codes.size == first + stopper
+      invariant every rank, other in codes { is_short_code(split, rank, other) }
+
+      short = with_stopper(code, u8(stopper))
+      prove (first + stopper) / split == first / split and (first + stopper) % split == stopper
+      prove is_short_code(split, first + stopper, short)
+      codes.push(short)
+    }
   }
 
   codes
 }
 
-// The short code of each token id, or 0 if it has none. The ranks are kept only if some have none.
-pub type Encoder { split: Split, codes: List<u32>, ranks: List<u32> }
+// Returns the short code that differs from `code` only in its stopper.
+inline fn with_stopper(code: [u8], stopper: u8) -> u32 {
+  require 1 <= code.size <= 3
 
+  claim result >> 24 == code.size and byte_of(result, code.size - 1) == stopper
+  claim every i in 0..code.size - 1 { byte_of(result, i) == code[i] }
+
+  var bytes = [0, 0, 0, u8(code.size)]
+  bytes[..code.size].copy_from(code)
+  bytes[code.size - 1] = stopper
+  bytes.load_le32(0)
+}
+
+// The short code of each token id, or 0 if it has none. The ranks are kept only if some have none.
+pub type Encoder {
+  pub readonly split: Split,
+  pub readonly all_ranks: ProofOnly<List<u32>>,
+  codes: List<u32>,
+  ranks: List<u32>,
+}
+  claim are_codes_for(@split, @all_ranks, @codes)
+  claim @ranks == [] or @ranks == @all_ranks
+
+spec fn are_codes_for(split: Split, ranks: [u32], codes: [u32]) -> Bool {
+  codes.size == ranks.size and every id, code in codes {
+    code == 0 or (id != tally.escape and is_short_code(split, ranks[id], code))
+  }
+}
+
+// `ranks` has the rank of each token id.
 pub fn Encoder.new(split: Split, take ranks: List<u32>, codes_by_rank: [u32]) -> Encoder {
+  proved require every rank, code in codes_by_rank { is_short_code(split, rank, code) }
+
+  claim result.split == split and result.all_ranks == old ranks
+
+  spec all_ranks = ranks
   kept = if (ranks.max() else 0) < codes_by_rank.size { List<u32>() } else { copy ranks }
   var codes = ranks
   for edit code in codes { code = codes_by_rank.get(code) else 0 }
   if edit codes.get(tally.escape) is some(code) { code = 0 }
-  Encoder { split, codes, ranks: kept }
+  Encoder { split, all_ranks: proof_only(all_ranks), codes, ranks: kept }
+}
+
+// The ranks of a text's first `count` tokens.
+pub spec fn ranks_of(ranks: [u32], ids: tally.Ids, count: Int) -> [Int] {
+  if not (0 < count <= ids.short.size) { return [] }
+  ranks_of(ranks, ids, count - 1) + [Int(ranks.get(ids.id_at(count - 1)) else 0)]
 }
 
 // A code is stored as 4 bytes, whatever its size.
@@ -38,19 +106,42 @@ type Buffer = [u8; 3 * block_size + 1]
 
 // Appends the codes of a text's tokens.
 pub fn Encoder.encode(self, ids: tally.Ids, edit out: List<u8>) {
+  claim out == old out + dense.codes_of(@split, ranks_of(@all_ranks, ids, ids.short.size))
+
   var buffer: Buffer = [0; 3 * block_size + 1], escapes = 0
   for id in ids.escaped.first_items(block_size) { @codes.prefetch(id) }
-  for block in ids.short.chunks(block_size) {
+  var first: Size = 0
+  while first < ids.short.size {
+    invariant first <= ids.short.size
+    invariant out == old out + dense.codes_of(@split, ranks_of(@all_ranks, ids, first))
+    invariant escapes == ids.short[..first].count(id => id == tally.escape)
+
+    block = ids.short[first..].first_items(block_size)
     var done: Size = 0, size: Size = 0
     loop {
+      invariant done <= block.size
+      invariant size <= buffer.size
+        and out + buffer[..size]
+          == old out + dense.codes_of(@split, ranks_of(@all_ranks, ids, first + done))
+      invariant escapes == ids.short[..first + done].count(id => id == tally.escape)
+
+      spec from = done
       (done, size) = encode_run(@codes, block, done, edit buffer, size)
+      proof run_has_true_codes(@split, @all_ranks, @codes, ids, first, block, from, done)
+      prove out + buffer[..size]
+        == old out + dense.codes_of(@split, ranks_of(@all_ranks, ids, first + done))
       if done == block.size { break }
       id = if block[done] == tally.escape { ids.escaped[escapes] } else { u32(block[done]) }
+      prove id == ids.id_at(first + done)
       escapes += Int(block[done] == tally.escape)
       done += 1
-      if @codes[id] != 0 {
-        buffer.store_le32(size, @codes[id])
-        size += Int(@codes[id] >> 24)
+      code = @codes[id]
+      prove dense.codes_of(@split, ranks_of(@all_ranks, ids, first + done))
+        == dense.codes_of(@split, ranks_of(@all_ranks, ids, first + done - 1))
+          + dense.code_of(@split, @all_ranks[id])
+      if code != 0 {
+        size = put_short_code(code, edit buffer, size)
+        prove bytes_of(code) == dense.code_of(@split, @all_ranks[id])
       } else {
         out.extend(buffer[..size])
         out.extend(dense.encode(@split, @ranks[id]))
@@ -59,7 +150,31 @@ pub fn Encoder.encode(self, ids: tally.Ids, edit out: List<u8>) {
     }
 
     out.extend(buffer[..size])
+    first += block.size
   }
+}
+
+spec fn bytes_of(short: u32) -> [u8] {
+  [u8.wrap(byte_of(short, 0)), u8.wrap(byte_of(short, 1)), u8.wrap(byte_of(short, 2))][..min(
+    Int(short >> 24),
+    3,
+  )]
+}
+
+// The short codes of `ids[from..to]`, one after another.
+spec fn run_of(codes: [u32], ids: [u16], from: Int, to: Int) -> [u8] {
+  if not (0 <= from < to <= ids.size) { return [] }
+  run_of(codes, ids, from, to - 1) + bytes_of(codes.get(ids[to - 1]) else 0)
+}
+
+// Returns where the code ends in the buffer.
+inline fn put_short_code(code: u32, edit buffer: Buffer, at: Size) -> Size {
+  proved require code >> 24 <= 3
+
+  claim result <= buffer.size and buffer[..result] == (old buffer)[..at] + bytes_of(code)
+
+  buffer.store_le32(at, code)
+  at + Int(code >> 24)
 }
 
 // Codes the ids from `from` on, until one has no short code. Returns where that one is, and where
@@ -72,13 +187,20 @@ simd fn encode_run(
   start: Size,
 ) -> (Size, Size) {
   require from <= ids.size <= block_size, start <= 3 * from
+  proved require every code in codes { code >> 24 <= 3 }
+
+  claim from <= result.0 <= ids.size and result.1 <= buffer.size
+  claim every i in from..result.0 { ids[i] < codes.size and codes[ids[i]] != 0 }
+  claim buffer[..result.1] == (old buffer)[..start] + run_of(codes, ids, from, result.0)
 
   var at = start
   for i in from..ids.size {
+    invariant at <= buffer.size
+      and buffer[..at] == (old buffer)[..start] + run_of(codes, ids, from, i)
+
     code = codes[ids[i]]
     if code == 0 { return (i, at) }
-    buffer.store_le32(at, code)
-    at += Int(code >> 24)
+    at = put_short_code(code, edit buffer, at)
   }
 
   (ids.size, at)

@@ -20,6 +20,14 @@ pub const escape = 0xffff
 // The tokens of one text.
 pub data Ids { short: List<u16> = [], escaped: List<u32> = [] }
 
+// The id of the text's token number `i`, counting from 0.
+pub spec fn Ids.id_at(self, i: Int) -> Int {
+  require 0 <= i < @short.size
+
+  if @short[i] != escape { return @short[i] }
+  @escaped.get(@short[..i].count(id => id == escape)) else 0
+}
+
 // Nearly all tokens are short. Those are found by a hash table of ids, which is at most half full.
 // No token has the id 0, which marks an empty slot, or the id `escape`.
 pub type Tally {
