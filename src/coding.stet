@@ -3,9 +3,9 @@
 part proofs/coding
 
 import masks
-import ./dense { Split }
+import ./dense { Split, ranks_in }
 import ./tally
-import ./vocabulary { Vocabulary, slot_size }
+import ./vocabulary { Prose, Vocabulary, slot_size }
 
 // Long texts are coded in blocks of this many tokens.
 const block_size = 1024
@@ -211,22 +211,27 @@ const buffer_size = 65 * slot_size
 
 // Turns a series of codes into text.
 pub type Decoder {
-  split: Split,
+  pub readonly split: Split,
   // What a byte adds to the rank of a code, when it's one or two before the stopper.
-  seconds: [u32; 256] = [0; 256],
-  thirds: [u32; 256] = [0; 256],
-  is_after_word: Bool = false,
+  seconds: [u32; 256],
+  thirds: [u32; 256],
+  pub readonly is_after_word: Bool = false,
   buffer: [u8; buffer_size] = [0; buffer_size],
 }
+  claim are_weights(@split, @seconds, @thirds, 256)
 
 pub fn Decoder.new(split: Split) -> Decoder {
-  var decoder = Decoder { split }
+  claim result.split == split
+
+  var seconds = [u32(0); 256], thirds = [u32(0); 256]
   for byte in split..256 {
-    decoder.seconds[byte] = u32((byte - split + 1) * split)
-    decoder.thirds[byte] = u32((byte - split + 1) * split * (256 - split))
+    invariant are_weights(split, seconds, thirds, byte)
+
+    seconds[byte] = u32((byte - split + 1) * split)
+    thirds[byte] = u32((byte - split + 1) * split * (256 - split))
   }
 
-  decoder
+  Decoder { split, seconds, thirds }
 }
 
 // The next token doesn't follow on from the last one.
@@ -250,46 +255,163 @@ pub simd fn Decoder.decode_run(
 ) -> Size {
   require from <= to <= coded.size
 
+  claim from <= result <= to and @split == old @split
+  claim if dense.is_code_start(@split, coded, from) {
+    dense.is_code_start(@split, coded, result)
+      and (old self).prose(old out)
+          .then_ranks(words.tokens(), ranks_in(@split, coded, from, result))
+        == @prose(out)
+  }
+
+  spec is_aligned = dense.is_code_start(@split, coded, from)
+  spec all = words.tokens()
+  spec start = @prose(out)
   (last_stopper, slots) = (u8(@split - 1), words.slots[..words.size * slot_size])
   var at = from, after_word = Int(@is_after_word)
   while at < to {
-    // Two stoppers go before the block, so that every code can be read as three bytes.
-    var block = [u8(0); 66]
-    if at + 64 <= coded.size {
-      block[2..].copy_from(coded[at..at + 64])
-    } else {
-      block[2..2 + coded.size - at].copy_from(coded[at..])
+    invariant from <= at <= to and 0 <= after_word <= 1
+    invariant if is_aligned {
+      dense.is_code_start(@split, coded, at)
+        and start.then_ranks(all, ranks_in(@split, coded, from, at)) == prose(out, after_word)
     }
 
-    // This leaves a bit for each stopper that's before `to`, and before any three continuers.
-    var ends = masks.bitmask_x64(i => block[2 + i] <= last_stopper)
-    if to - at < 64 { ends &= (u64(1) << (to - at)) - 1 }
-    too_long = ~ends & (~ends >> 1) & (~ends >> 2)
-    ends &= (too_long -% 1) & ~too_long
+    block = padded_block(coded, at)
+    ends = short_code_ends(block, last_stopper, to - at)
     if ends == 0 { break }
 
+    // The codes before `next` have been decoded.
+    spec var next = 0
     var left = ends, size: Size = 0
     while left != 0 {
+      invariant 0 <= next <= 64 and (next == 0 or has_bit(ends, next - 1))
+      invariant every k in 0..64 { has_bit(left, k) == (k >= next and has_bit(ends, k)) }
+      invariant size <= @buffer.size and 0 <= after_word <= 1 and at + next <= to
+      invariant if is_aligned {
+        start.then_ranks(all, ranks_in(@split, coded, from, at + next))
+          == prose(out + @buffer[..size], after_word)
+      }
+
       last = masks.first_set_bit(left)
-      second = @seconds[block[last + 1]]
-      third = @thirds[block[last]] & (0 -% u32(second != 0))
-      place = (Int(block[last + 2]) + second + third) * slot_size
+      rank = short_rank(@seconds, @thirds, block, last)
+      place = rank * slot_size
       if place >= slots.size { break }
       shape = Int(slots[place + slot_size - 1])
       if shape & 15 == 0 { break }
-      @buffer[size] = ' '
-      size += (shape >> 7) & after_word
-      @buffer[size..size + slot_size].copy_from(slots[place..place + slot_size])
-      size += shape & 15
+
+      prove if is_aligned {
+        ranks_in(@split, coded, from, at + last + 1)
+          == ranks_in(@split, coded, from, at + next) + [rank]
+      } by {
+        next_short_code(@split, @seconds, @thirds, coded, from, at, block, ends, next, last)
+      }
+
+      spec before = prose(out + @buffer[..size], after_word)
+      size = put_slot(slots[place..place + slot_size], shape, after_word, edit @buffer, size)
       after_word = shape >> 7
+      proof short_token(words, rank)
+      prove prose(out + @buffer[..size], after_word) == before.then(all[rank])
       left = masks.clear_first_set_bit(left)
+      spec next = last + 1
     }
 
     out.extend(@buffer[..size])
+    proof width_of_visited(ends, left, next)
     at += (ends ^ left).bit_width()
     if left != 0 { break }
   }
 
   @is_after_word = after_word == 1
   at
+}
+
+pub spec fn Decoder.prose(self, out: [u8]) -> Prose {
+  Prose { text: out, is_after_word: @is_after_word }
+}
+
+// Two stoppers go before 64 bytes of codes, so that every code can be read as three bytes.
+type Block = [u8; 66]
+
+inline fn padded_block(coded: [u8], at: Size) -> Block {
+  require at <= coded.size
+
+  claim is_block_at(coded, at, result)
+
+  var block = [u8(0); 66]
+  if at + 64 <= coded.size {
+    block[2..].copy_from(coded[at..at + 64])
+  } else {
+    block[2..2 + coded.size - at].copy_from(coded[at..])
+  }
+
+  block
+}
+
+// Has a bit for each stopper that's among the first `count` bytes, and before any three continuers.
+inline fn short_code_ends(block: Block, last_stopper: u8, count: Size) -> u64 {
+  claim are_short_ends(last_stopper + 1, block, result)
+  claim every k in 0..64 {
+    if has_bit(result, k) { k < count }
+  }
+
+  before_long_code(masks.bitmask_x64(i => block[2 + i] <= last_stopper), count)
+}
+
+inline fn before_long_code(stoppers: u64, count: Size) -> u64 {
+  claim every last in 0..64 {
+    if has_bit(result, last) {
+      last < count
+        and has_bit(stoppers, last)
+        and (last < 3
+          or has_bit(result, last - 1)
+          or has_bit(result, last - 2)
+          or has_bit(result, last - 3))
+    }
+  } by bits
+
+  claim every last in 0..64 {
+    every k in 0..64 {
+      if k < last and has_bit(result, last) { has_bit(result, k) == has_bit(stoppers, k) }
+    }
+  } by bits
+
+  ends = if count < 64 { stoppers & ((u64(1) << count) - 1) } else { stoppers }
+  too_long = ~ends & (~ends >> 1) & (~ends >> 2)
+  ends & (too_long -% 1) & ~too_long
+}
+
+// Returns the rank of the short code that ends with the block's byte `last`.
+inline fn short_rank(seconds: [u32; 256], thirds: [u32; 256], block: Block, last: Size) -> Int {
+  require last < 64
+
+  claim result
+    == block[last + 2]
+      + seconds[block[last + 1]]
+      + if seconds[block[last + 1]] == 0 { 0 } else { thirds[block[last]] }
+
+  second = seconds[block[last + 1]]
+  third = thirds[block[last]] & (0 -% u32(second != 0))
+  Int(block[last + 2]) + second + third
+}
+
+// Puts a short token in the buffer, after a space if it needs one, and returns where it ends.
+inline fn put_slot(
+  slot: [u8],
+  shape: Int,
+  after_word: Int,
+  edit buffer: [u8; buffer_size],
+  at: Size,
+) -> Size {
+  require slot.size == slot_size
+  proved require 0 <= shape < 256 and 0 <= after_word <= 1
+
+  claim result <= buffer.size
+  claim buffer[..result]
+    == (old buffer)[..at]
+      + (if after_word == 1 and shape >= 128 { [' '] } else { [] })
+      + slot[..shape % 16]
+
+  buffer[at] = ' '
+  start = at + ((shape >> 7) & after_word)
+  buffer[start..start + slot_size].copy_from(slot)
+  start + (shape & 15)
 }

@@ -32,6 +32,49 @@ pub type Vocabulary {
   long_spellings: List<u8> = [],
 }
 
+// A token, as claims describe one.
+pub data Spelled { spelling: List<u8>, is_word: Bool }
+
+// What a vocabulary stands for: its tokens, in order of rank.
+pub spec fn Vocabulary.tokens(self) -> [Spelled] {
+  claim result.size == @size
+  claim every rank, token in result { token == @token_at(rank) }
+
+  range_list(0, @size).map(rank => @token_at(rank))
+}
+
+pub spec fn Vocabulary.token_at(self, rank: Int) -> Spelled {
+  start = rank * slot_size
+  if not (0 <= start <= @slots.size - slot_size) { return Spelled { spelling: [], is_word: false } }
+  slot = @slots[start..start + slot_size]
+  size = Int(slot[slot_size - 1]) % slot_size
+  (from, to) = (Int(slot.load_le64(0)), Int(slot.load_le64(8) & ((1 << 56) - 1)))
+  spelling = if size > 0 {
+    slot[..size]
+  } else if from <= to <= @long_spellings.size {
+    @long_spellings[from..to]
+  } else {
+    []
+  }
+
+  Spelled { spelling, is_word: slot[slot_size - 1] >= word_bit }
+}
+
+// Some text that has been unpacked so far.
+pub spec data Prose { text: [u8], is_after_word: Bool }
+
+// A space goes wherever two words meet.
+pub spec fn Prose.then(self, token: Spelled) -> Prose {
+  gap: [u8] = if @is_after_word and token.is_word { [' '] } else { [] }
+  Prose { text: @text + gap + token.spelling, is_after_word: token.is_word }
+}
+
+// Adds the tokens that have these ranks among `all`. It's none if there's no such token.
+pub spec fn Prose.then_ranks(self, all: [Spelled], ranks: [Int]) -> Prose? {
+  last = ranks.last() else return self
+  (try @then_ranks(all, ranks[..ranks.size - 1])).then(try all.get(last))
+}
+
 // The stored bytes can't be a vocabulary.
 pub type Invalid {}
 
@@ -112,10 +155,14 @@ fn Vocabulary.read_slowly(edit self, rank: Size, stored: [u8], start: Size, shar
 }
 
 pub inline fn Vocabulary.is_word(self, rank: Size) -> Bool {
+  claim result == @token_at(rank).is_word
+
   @slots[rank * slot_size + slot_size - 1] >= word_bit
 }
 
 pub inline fn Vocabulary.spelling(self, rank: Size) -> [u8] {
+  claim result == @token_at(rank).spelling
+
   slot = @slots[rank * slot_size..(rank + 1) * slot_size]
   size = slot[slot_size - 1] & max_short_size
   if size > 0 { return slot[..size] }
