@@ -5,7 +5,7 @@ part proofs/coding
 import masks
 import ./dense { Split, ranks_in }
 import ./tally
-import ./vocabulary { Prose, Vocabulary, slot_size }
+import ./vocabulary { Prose, Spelled, Vocabulary, slot_size }
 
 // Long texts are coded in blocks of this many tokens.
 const block_size = 1024
@@ -238,6 +238,8 @@ pub fn Decoder.new(split: Split) -> Decoder {
 pub fn Decoder.restart(edit self) { @is_after_word = false }
 
 pub fn Decoder.put(edit self, token: [u8], is_word: Bool, edit out: List<u8>) {
+  claim @prose(out) == (old self).prose(old out).then(Spelled { spelling: token, is_word })
+
   if is_word and @is_after_word { out.push(' ') }
   out.extend(token)
   @is_after_word = is_word

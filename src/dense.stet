@@ -40,6 +40,10 @@ pub spec fn codes_of(split: Split, ranks: [Int]) -> [u8] {
   codes_of(split, ranks[..ranks.size - 1]) + code_of(split, last)
 }
 
+pub spec fn is_coded_as(split: Split, ranks: [Int], coded: [u8]) -> Bool {
+  coded == codes_of(split, ranks) and every rank in ranks { has_code(split, rank) }
+}
+
 // What the continuers just before `at` count up to.
 pub spec fn number_before(split: Split, coded: [u8], at: Int) -> Int {
   claim result >= 0
@@ -95,7 +99,10 @@ pub fn decode(split: Split, ranks: Count, coded: [u8], at: Size) -> (Size, Size)
   require at <= coded.size
 
   claim if result is some((rank, end)) {
-    rank < ranks and at < end <= coded.size and coded[at..end] == code_of(split, rank)
+    rank < ranks
+      and has_code(split, rank)
+      and at < end <= coded.size
+      and coded[at..end] == code_of(split, rank)
   }
 
   // It refuses no other code.

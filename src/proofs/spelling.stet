@@ -1,0 +1,22 @@
+// Lemmas about spelling out ranks.
+part of spelling
+
+// What some tokens say after the first ranks is what all the tokens say.
+proof fn texts_join(
+  all: [Spelled],
+  some_tokens: Vocabulary,
+  start: Prose,
+  first: [Int],
+  middle: Prose,
+  second: [Int],
+) {
+  require is_part_of(all, 0, some_tokens), start.then_ranks(all, first) == middle
+  require middle.then_ranks(some_tokens.tokens(), second) is not none
+
+  claim start.then_ranks(all, first + second) == middle.then_ranks(some_tokens.tokens(), second)
+
+  if second.size > 0 {
+    texts_join(all, some_tokens, start, first, middle, second[..second.size - 1])
+    prove (first + second)[..first.size + second.size - 1] == first + second[..second.size - 1]
+  }
+}
