@@ -176,14 +176,43 @@ proof fn continuers_differ(split: Split, a: Int, b: Int) {
 pub fn rank_ranges(split: Split, count: Size) -> List<(Size, Size)> {
   require split < 256 or count <= 256
 
+  claim are_rank_ranges(split, result, count)
+
+  // The continuers of the next range's codes stand for the numbers in `first..next`.
+  spec var first = 0
+  spec var next = 1
   var ranges = List<(Size, Size)>(), start: Size = 0, codes: Int = split
   while start < count {
+    invariant start <= count and are_rank_ranges(split, ranges, start)
+    invariant 0 <= first <= next and next == first * (256 - split) + 1
+    invariant if start < count {
+      start == first * split and codes == (next - first) * split and codes > 0
+    }
+
+    invariant every number in first..next { continuers(split, number).size == ranges.size }
+
     end = min(start + codes, count)
+    prove every rank in start..end { code_of(split, rank).size == ranges.size + 1 }
     ranges.push((start, end))
+    spec first = next
+    spec next = next * (256 - split) + 1
     (start, codes) = (end, (end - start) * (256 - split))
   }
 
   ranges
+}
+
+// The ranges go from 0 to `count` with no gap, and each has codes a byte longer than the last's.
+pub spec fn are_rank_ranges(split: Split, ranges: [(Size, Size)], count: Int) -> Bool {
+  count == start_of_range(ranges, ranges.size) and every i, (start, end) in ranges {
+    start == start_of_range(ranges, i)
+      and start < end <= count
+      and every rank in start..end { code_of(split, rank).size == i + 1 }
+  }
+}
+
+pub spec fn start_of_range(ranges: [(Size, Size)], i: Int) -> Int {
+  if ranges.get(i - 1) is some((_, end)) { end } else { 0 }
 }
 
 // A code starts at the start of the text, and after each stopper.

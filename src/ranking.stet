@@ -4,6 +4,7 @@
 // bisection, and neighbors share more of their spelling.
 import ./dense { Split }
 import ./splits
+import ./vocabulary { Spelled }
 
 // `ranks` has the rank of each token.
 pub data Ranking { split: Split, ranks: List<u32> }
@@ -18,6 +19,19 @@ pub fn order_key(token: [u8], is_word: Bool) -> (Int, [u8]) {
 pub inline fn kind_of(token: [u8], is_word: Bool) -> Kind {
   if is_word { :word } else if token.has('\n') { :line_break } else { :separator }
 }
+
+// Whether the tokens that have codes of each size are in order of their keys.
+pub spec fn is_in_order(split: Split, all: [Spelled]) -> Bool {
+  every later in 0..all.size {
+    every earlier in 0..later {
+      if dense.code_of(split, earlier).size == dense.code_of(split, later).size {
+        key_of(all[earlier]) < key_of(all[later])
+      }
+    }
+  }
+}
+
+pub spec fn key_of(token: Spelled) -> (Int, [u8]) { order_key(token.spelling, token.is_word) }
 
 // Takes the uses and the kind of each token, in alphabetical order.
 pub fn of(uses: [Size], kinds: [Kind]) -> Ranking {

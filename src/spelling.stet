@@ -9,7 +9,7 @@ import ./dense { is_coded_as, ranks_in }
 import ./newsletters { Newsletter }
 import ./ranking
 import ./tokens
-import ./vocabulary { Prose, Spelled, Vocabulary }
+import ./vocabulary { Prose, Spelled, Vocabulary, are_ranks_of }
 
 // As measured, the tokens with codes of one size are worth unpacking together once there's a byte
 // of codes to decode for every so many of them.
@@ -232,23 +232,75 @@ pub fn Speller.text_of(edit self, newsletter: Newsletter) -> List<u8> {
 
 // Returns the rank of each token, or none if any of them isn't in the vocabulary.
 pub fn Speller.ranks_of(edit self, wanted: [List<u8>]) -> List<Size>? {
+  claim @follows(old self)
+  claim if succeeds {
+    every all: List<Spelled> {
+      if @agrees_with(all) and (old self).can_look_in(all) {
+        if result is some(ranks) {
+          are_ranks_of(all, ranks, wanted)
+        } else {
+          any token in wanted { not all.has(as_token(token)) }
+        }
+      }
+    }
+  }
+
   // An unsorted vocabulary is a single page, so `common` has all of it.
   if not @packed.is_sorted { return @common.ranks_of(wanted) }
   var ranks = List<Size>()
-  for token in wanted { ranks.push(try @rank_of(token)) }
+  for i, token in wanted {
+    invariant @follows(old self)
+    invariant every all: List<Spelled> {
+      if @agrees_with(all) and (old self).can_look_in(all) { are_ranks_of(all, ranks, wanted[..i]) }
+    }
+
+    ranks.push(try @rank_of(token))
+  }
+
   ranks
 }
 
+// Looking a token up takes the order that ranking.stet gives, or else the whole vocabulary.
+pub spec fn Speller.can_look_in(self, all: [Spelled]) -> Bool {
+  if @packed.is_sorted {
+    ranking.is_in_order(@packed.index.split, all)
+  } else {
+    @common.size == all.size
+  }
+}
+
 fn Speller.rank_of(edit self, wanted: [u8]) -> Size? {
+  claim @follows(old self)
+  claim if succeeds {
+    every all: List<Spelled> {
+      if @agrees_with(all) and ranking.is_in_order(@packed.index.split, all) {
+        if result is some(rank) {
+          rank < all.size and all[rank].spelling == wanted
+        } else {
+          not all.has(as_token(wanted))
+        }
+      }
+    }
+  }
+
+  spec split = @packed.index.split
   key = ranking.order_key(wanted, tokens.is_in_word(wanted, 0))
-  for (start, end) in dense.rank_ranges(@packed.index.split, @packed.index.token_count) {
+  spec token = as_token(wanted)
+  ranges = dense.rank_ranges(@packed.index.split, @packed.index.token_count)
+  for i, (start, end) in ranges {
+    invariant @follows(old self)
+    invariant @has_none_in(token, 0, dense.start_of_range(ranges, i))
+
     var low = start, high = end
     while low < high {
+      invariant start <= low <= high <= end and @follows(old self)
+      invariant @has_none_in(token, 0, low) and @has_none_in(token, high, end)
+
       middle = (low + high) / 2
       @fetch(middle)
-      token = @token(middle)
-      if token.spelling == wanted { return middle }
-      if ranking.order_key(token.spelling, token.is_word) < key {
+      found = @token(middle)
+      if found.spelling == wanted { return middle }
+      if ranking.order_key(found.spelling, found.is_word) < key {
         low = middle + 1
       } else {
         high = middle
@@ -257,4 +309,9 @@ fn Speller.rank_of(edit self, wanted: [u8]) -> Size? {
   }
 
   none
+}
+
+// The token that has a spelling.
+pub spec fn as_token(spelling: List<u8>) -> Spelled {
+  Spelled { spelling, is_word: spelling.size > 0 and tokens.is_in_word(spelling, 0) }
 }

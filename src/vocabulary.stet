@@ -181,19 +181,52 @@ pub fn Vocabulary.breaks(self) -> List<Break> {
 
 // Returns the rank of each token, or none if any of them isn't in the vocabulary.
 pub fn Vocabulary.ranks_of(self, wanted: [List<u8>]) -> List<Size>? {
+  claim if result is some(ranks) {
+    are_ranks_of(@tokens(), ranks, wanted)
+  } else {
+    any token in wanted {
+      every other in @tokens() { other.spelling != token }
+    }
+  }
+
   var found = Map<List<u8>, Size?>(), first_bytes = [false; 256]
-  for token in wanted {
+  for i, token in wanted {
+    invariant every other in wanted[..i] {
+      found.has(other) and other.size > 0 and first_bytes[other[0]]
+    }
+
+    invariant every _, rank in found { rank is none }
+
     found[token] = none
     first_bytes[token[0]] = true
   }
 
   for rank in 0..@size {
+    invariant every token in wanted {
+      found.get(token) is some(slot)
+        and if slot is some(known) {
+          known < @size and @token_at(known).spelling == token
+        } else {
+          every other in 0..rank { @token_at(other).spelling != token }
+        }
+    }
+
     if first_bytes[@spelling(rank)[0]] {
       if edit found.get(@spelling(rank)) is some(slot) { slot = rank }
     }
   }
 
   var ranks = List<Size>()
-  for token in wanted { ranks.push(try found[token]) }
+  for i, token in wanted {
+    invariant are_ranks_of(@tokens(), ranks, wanted[..i])
+
+    ranks.push(try found[token])
+  }
+
   ranks
+}
+
+pub spec fn are_ranks_of(all: [Spelled], ranks: [Size], spellings: [List<u8>]) -> Bool {
+  ranks.size == spellings.size
+    and every i, rank in ranks { rank < all.size and all[rank].spelling == spellings[i] }
 }

@@ -20,3 +20,12 @@ proof fn texts_join(
     prove (first + second)[..first.size + second.size - 1] == first + second[..second.size - 1]
   }
 }
+
+// Whether what the speller has read shows that none of these ranks is the token's.
+spec fn Speller.has_none_in(self, token: Spelled, start: Int, end: Int) -> Bool {
+  every all: List<Spelled> {
+    if @agrees_with(all) and ranking.is_in_order(@packed.index.split, all) {
+      every rank in start..end { all.get(rank) != token }
+    }
+  }
+}
