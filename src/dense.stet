@@ -70,7 +70,7 @@ pub proof fn codes_read_back(split: Split, ranks: [Int]) {
 
   claim ranks_in(split, codes_of(split, ranks), 0, codes_of(split, ranks).size) == ranks
 
-  reads_back_before(split, ranks, codes_of(split, ranks))
+  reads_back_at(split, ranks, codes_of(split, ranks), 0)
 }
 
 pub fn encode(split: Split, rank: Size) -> List<u8> {
@@ -359,5 +359,30 @@ pub proof fn no_match_starts_inside_a_code(split: Split, ranks: [Int], wanted: [
     earlier = ranks[..ranks.size - 1]
     only_continuers(split, ranks[ranks.size - 1] / split)
     no_match_starts_inside_a_code(split, earlier, [], at)
+  }
+}
+
+// The codes of a phrase match at a text's code number `i` just where its ranks are the next ones.
+pub proof fn codes_match_as_ranks_do(split: Split, text: [Int], phrase: [Int], i: Int) {
+  require 0 <= i <= text.size,
+    every rank in text { has_code(split, rank) },
+    every rank in phrase { has_code(split, rank) }
+
+  claim is_match(
+    split,
+    codes_of(split, text),
+    codes_of(split, phrase),
+    codes_of(split, text[..i]).size,
+  ) == (i + phrase.size <= text.size and text[i..i + phrase.size] == phrase)
+
+  (coded, at) = (codes_of(split, text), codes_of(split, text[..i]).size)
+  cut_between_codes(split, text, i)
+  if is_match(split, coded, codes_of(split, phrase), at) {
+    reads_back_at(split, phrase, coded, at)
+    ranks_join(split, coded, at, at + codes_of(split, phrase).size, coded.size)
+    prove text[i..][..phrase.size] == phrase
+  } else if i + phrase.size <= text.size and text[i..i + phrase.size] == phrase {
+    codes_join(split, phrase, text[i + phrase.size..])
+    prove text[i..] == phrase + text[i + phrase.size..]
   }
 }

@@ -59,17 +59,60 @@ pub proof fn one_code(split: Split, coded: [u8], at: Int, rank: Int) {
   no_code_ends(split, coded, at, last)
 }
 
-proof fn reads_back_before(split: Split, ranks: [Int], coded: [u8]) {
+proof fn reads_back_at(split: Split, ranks: [Int], coded: [u8], at: Int) {
   require every rank in ranks { has_code(split, rank) }
-  require appears_at(coded, codes_of(split, ranks), 0)
+  require is_match(split, coded, codes_of(split, ranks), at)
 
-  claim ranks_in(split, coded, 0, codes_of(split, ranks).size) == ranks
-  claim codes_of(split, ranks).size == 0 or coded[codes_of(split, ranks).size - 1] < split
+  claim ranks_in(split, coded, at, at + codes_of(split, ranks).size) == ranks
+  claim is_match(split, coded, [], at + codes_of(split, ranks).size)
 
   if ranks.last() is some(last) {
     earlier = ranks[..ranks.size - 1]
-    reads_back_before(split, earlier, coded)
-    one_code(split, coded, codes_of(split, earlier).size, last)
-    ranks_join(split, coded, 0, codes_of(split, earlier).size, codes_of(split, ranks).size)
+    middle = at + codes_of(split, earlier).size
+    reads_back_at(split, earlier, coded, at)
+    one_code(split, coded, middle, last)
+    ranks_join(split, coded, at, middle, at + codes_of(split, ranks).size)
   }
+}
+
+pub proof fn codes_join(split: Split, first: [Int], second: [Int]) {
+  claim codes_of(split, first + second) == codes_of(split, first) + codes_of(split, second)
+
+  if second.size > 0 {
+    codes_join(split, first, second[..second.size - 1])
+    prove (first + second)[..first.size + second.size - 1] == first + second[..second.size - 1]
+  }
+}
+
+pub proof fn ends_with_stopper(split: Split, ranks: [Int]) {
+  require ranks.size > 0, every rank in ranks { has_code(split, rank) }
+
+  claim codes_of(split, ranks).last() is some(byte) and byte < split
+}
+
+// The codes of a text's first ranks end where a code starts, and leave the rest of its ranks.
+pub proof fn cut_between_codes(split: Split, ranks: [Int], count: Int) {
+  require 0 <= count <= ranks.size, every rank in ranks { has_code(split, rank) }
+
+  claim is_match(
+    split,
+    codes_of(split, ranks),
+    codes_of(split, ranks[count..]),
+    codes_of(split, ranks[..count]).size,
+  )
+  claim ranks_in(split, codes_of(split, ranks), 0, codes_of(split, ranks[..count]).size)
+    == ranks[..count]
+  claim ranks_in(
+    split,
+    codes_of(split, ranks),
+    codes_of(split, ranks[..count]).size,
+    codes_of(split, ranks).size,
+  ) == ranks[count..]
+
+  (coded, at) = (codes_of(split, ranks), codes_of(split, ranks[..count]).size)
+  codes_join(split, ranks[..count], ranks[count..])
+  prove ranks[..count] + ranks[count..] == ranks
+  reads_back_at(split, ranks[..count], coded, 0)
+  codes_read_back(split, ranks)
+  ranks_join(split, coded, 0, at, coded.size)
 }
