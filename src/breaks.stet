@@ -248,7 +248,25 @@ fn Breaks.long_code_ending_at(self, coded: [u8], last: Size) -> (Size, Size) {
 
 // Returns how many lines end in each whole block. A code belongs to the block of its last byte.
 pub fn Breaks.count_by_block(self, coded: [u8]) -> List<Int> {
-  List.filled_by(coded.size / block_size, block => {
-    @skip(coded, block * block_size, (block + 1) * block_size, Int.max_value()).1
-  })
+  claim if succeeds {
+    result.size == coded.size / block_size
+      and every block, count in result { @is_count_of_block(coded, block, count) }
+  }
+
+  var counts = List<Int>()
+  for block in 0..coded.size / block_size {
+    invariant counts.size == block
+      and every earlier, count in counts { @is_count_of_block(coded, earlier, count) }
+
+    (start, end) = (block * block_size, (block + 1) * block_size)
+    (stop, newlines) = @skip(coded, start, end, Int.max_value())
+    if stop != end { panic("no text has so many lines") }
+    counts.push(newlines)
+  }
+
+  counts
+}
+
+pub spec fn Breaks.is_count_of_block(self, coded: [u8], block: Int, count: Int) -> Bool {
+  count == @newlines_in(coded, block * block_size, (block + 1) * block_size)
 }

@@ -30,6 +30,7 @@ pub type Index {
   pub readonly breaks: Breaks,
   entries: List<u8> = [],
 }
+  claim @breaks.split == @split
 
 // The bytes can't be an index.
 pub data Invalid {}

@@ -26,9 +26,25 @@ pub fn Reader.new(packed: Archive, newsletter: Newsletter) -> Reader {
 pub fn Reader.skip_to_code(edit self, target: Size) -> Int {
   require @rest().is_empty(), @at <= target <= @newsletter.coded.size
 
+  claim if succeeds and (old self).has_true_counts() {
+    result == @newlines_before(target) and @has_true_counts()
+  }
+
   @jump_to_block(target / block_size)
+  proof breaks.newlines_join(@packed.index.breaks, @newsletter.coded, @at, target)
   @skip_codes(target, Int.max_value())
   @line
+}
+
+// Whether its line is right for where it is, and each line mark is right for its block.
+pub spec fn Reader.has_true_counts(self) -> Bool {
+  0 <= @line
+    and @line == @newlines_before(@at)
+    and every block, mark in @line_marks { mark == @newlines_before(block * block_size) }
+}
+
+pub spec fn Reader.newlines_before(self, at: Int) -> Int {
+  @packed.index.breaks.newlines_in(@newsletter.coded, 0, at)
 }
 
 // Appends a line to `out`, without its newline. Returns false if the text ends before that line.
@@ -91,8 +107,12 @@ inline fn Reader.skip_codes(edit self, end: Size, limit: Int) {
 
 // Stays where it is if it has already reached that block.
 inline fn Reader.jump_to_block(edit self, block: Size) {
+  claim if (old self).has_true_counts() { @has_true_counts() }
+
   if block * block_size <= @at { return }
   @at = dense.code_start(@packed.index.split, @newsletter.coded, block * block_size)
+  proof dense.no_code_ends(@packed.index.split, @newsletter.coded, @at, block * block_size)
+  proof breaks.newlines_join(@packed.index.breaks, @newsletter.coded, @at, block * block_size)
   @token_at = @token.size
   @line = @line_marks[block]
 }

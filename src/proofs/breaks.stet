@@ -218,3 +218,12 @@ proof fn found_by_rank(all: [Break]) {
 
   if all.size > 0 { found_by_rank(all[..all.size - 1]) }
 }
+
+pub proof fn newlines_join(breaks: Breaks, coded: [u8], middle: Int, to: Int) {
+  require 0 <= middle <= to <= coded.size
+
+  claim breaks.newlines_in(coded, 0, to)
+    == breaks.newlines_in(coded, 0, middle) + breaks.newlines_in(coded, middle, to)
+
+  dense.ranks_join(breaks.split, coded, 0, middle, to)
+}
