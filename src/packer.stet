@@ -39,7 +39,8 @@ pub type Plan {
   encoders: List<Encoder>,
   drafts: List<(Size, Draft)>,
   // This has no parts yet.
-  pub readonly index: Index,
+  index: Index,
+  coded_size: Int,
 }
 
 pub fn Plan.new(take packers: List<Packer>) -> Plan {
@@ -53,7 +54,7 @@ pub fn Plan.new(take packers: List<Packer>) -> Plan {
 
   drafts.sort_by_int(((_, draft)) => draft.number)
   merged = merging.merge(tallies)
-  Ranking { split, ranks } = ranking.of(merged.uses, merged.kinds)
+  Ranking { split, ranks, coded_size } = ranking.of(merged.uses, merged.kinds)
   codes = coding.short_codes(split, ranks.size)
   encoders = parallel.filled_by(tallies.size, owner => {
     Encoder(split, merged.by_id(owner, tallies[owner].size(), ranks), codes)
@@ -69,7 +70,14 @@ pub fn Plan.new(take packers: List<Packer>) -> Plan {
   }
 
   breaks.sort_by_int(each_one => each_one.rank)
-  Plan { tallies, by_rank, encoders, drafts, index: Index(split, ranks.size, page_size, breaks) }
+  Plan {
+    tallies,
+    by_rank,
+    encoders,
+    drafts,
+    index: Index(split, ranks.size, page_size, breaks),
+    coded_size,
+  }
 }
 
 // Some parts of the archive that can be made apart from the others.
@@ -94,7 +102,7 @@ pub fn Plan.jobs(self) -> List<Job> {
 }
 
 // Some parts of an archive, and where each ends.
-pub type Piece { pub readonly bytes: List<u8> = [], ends: List<Size> = [] }
+pub type Piece { pub readonly bytes: List<u8> = [], ends: List<Size> = [], coded_size: Int = 0 }
 
 pub fn Plan.make(self, job: Job) -> Piece {
   var piece = Piece {}
@@ -113,6 +121,7 @@ pub fn Plan.make(self, job: Job) -> Piece {
       for (owner, draft) in @drafts[start..end] {
         coded.clear()
         @encoders[owner].encode(draft.ids, edit coded)
+        piece.coded_size += coded.size
         newsletters.write(draft.name, draft.text_size, coded, @index.breaks, edit piece.bytes)
         piece.end_part()
       }
@@ -135,23 +144,37 @@ fn Plan.write_page(self, page: [TokenId], edit out: List<u8>) {
 
 fn Piece.end_part(edit self) { @ends.push(@bytes.size) }
 
-pub fn Piece.add_to(self, edit made: Index) {
+// Keeps track of the pieces that have gone into an archive.
+pub type Ledger { index: Index, coded_size_left: Int }
+
+pub fn Plan.ledger(self) -> Ledger { Ledger { index: @index, coded_size_left: @coded_size } }
+
+pub fn Ledger.add(edit self, piece: Piece) {
   var start = 0
-  for end in @ends {
-    made.add_part(@bytes[start..end])
+  for end in piece.ends {
+    @index.add_part(piece.bytes[start..end])
     start = end
   }
+
+  @coded_size_left -= piece.coded_size
+}
+
+// Returns the index that ends the archive. Counting the tokens and giving them their codes isn't
+// all proved, so this checks that the codes took just the size that the split was chosen for.
+pub fn Ledger.ending(self) -> List<u8> {
+  if @coded_size_left != 0 { panic("the coded text has the size that was planned") }
+  @index.encode()
 }
 
 // Returns the whole archive.
 pub fn Plan.bytes(self) -> List<u8> {
-  var out = List<u8>(), made = copy @index
+  var out = List<u8>(), ledger = @ledger()
   for job in @jobs() {
     piece = @make(job)
-    piece.add_to(edit made)
+    ledger.add(piece)
     out.extend(piece.bytes)
   }
 
-  out.append(made.encode())
+  out.append(ledger.ending())
   out
 }

@@ -4,9 +4,8 @@ import cores
 import file_changes
 import io
 import ./archive
-import ./index { Index }
 import ./names { Name }
-import ./packer { Packer, Plan }
+import ./packer { Ledger, Packer, Plan }
 import ./refusals { Refusal }
 
 // Each core's tally costs memory and has to be merged, so more than this would gain little.
@@ -114,7 +113,7 @@ fn read_input(input: cli.File, output: io.Stat?) -> List<u8> {
   file.read_all()
 }
 
-type Saving { writer: file_changes.Writer, index: Index }
+type Saving { writer: file_changes.Writer, ledger: Ledger }
 
 // Pieces are written while later ones are still being made.
 fn save(plan: Plan, out: Path) {
@@ -122,15 +121,15 @@ fn save(plan: Plan, out: Path) {
     saving = cores.fold(
       plan.jobs(),
       :in_order,
-      Saving { writer: writer.take(), index: plan.index },
+      Saving { writer: writer.take(), ledger: plan.ledger() },
       job => plan.make(job),
       (edit saving, take piece) => {
-        piece.add_to(edit saving.index)
+        saving.ledger.add(piece)
         saving.writer.add(piece.bytes)
       },
     )
 
     writer = take saving.writer
-    writer.add(saving.index.encode())
+    writer.add(saving.ledger.ending())
   })
 }

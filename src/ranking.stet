@@ -6,8 +6,8 @@ import ./dense { Split }
 import ./splits
 import ./vocabulary { Spelled }
 
-// `ranks` has the rank of each token.
-pub data Ranking { split: Split, ranks: List<u32> }
+// `ranks` has the rank of each token, and `coded_size` is the size that all the text's codes take.
+pub data Ranking { split: Split, ranks: List<u32>, coded_size: Int }
 
 // Tokens with newlines come first, which makes them quick to find in coded text.
 pub type Kind = line_break | separator | word
@@ -37,8 +37,28 @@ pub spec fn key_of(token: Spelled) -> (Int, [u8]) { order_key(token.spelling, to
 pub fn of(uses: [Size], kinds: [Kind]) -> Ranking {
   require uses.size == kinds.size
 
+  // No split gives a shorter coded text, whichever ranks the tokens are given.
+  claim result.split < 256 or uses.size <= 256
+  claim every other: Split {
+    every reordered: List<Size> {
+      if is_permutation(reordered, uses) and (other < 256 or uses.size <= 256) {
+        result.coded_size <= splits.coded_size(other, reordered)
+      }
+    }
+  }
+
   by_rank = highest_first(uses)
   split = splits.best(by_rank)
+  prove every other: Split {
+    every reordered: List<Size> {
+      if is_permutation(reordered, uses) {
+        splits.coded_size(other, by_rank) <= splits.coded_size(other, reordered)
+      }
+    }
+  } by {
+    permutation_transitive(reordered, uses, by_rank)
+    splits.highest_first_is_best(other, by_rank, reordered)
+  }
 
   // A group is the tokens of one kind that have codes of one size.
   var quotas = quotas_for(split, by_rank)
@@ -57,19 +77,40 @@ pub fn of(uses: [Size], kinds: [Kind]) -> Ranking {
     next_ranks[group] += 1
   }
 
-  Ranking { split, ranks }
+  Ranking { split, ranks, coded_size: splits.size_with(split, by_rank) }
 }
 
 // Most tokens are used only a few times, so those are sorted by counting.
 fn highest_first(uses: [Size]) -> List<Size> {
+  claim splits.is_highest_first(result) and is_permutation(result, uses)
+
   var sorted = List<Size>(), tokens_with = [0; 1024]
   sorted.reserve(uses.size)
-  for count in uses {
+  for i, count in uses {
+    invariant every other in sorted { other >= 1024 }
+    invariant every other: Size {
+      uses[..i].count_of(other)
+        == if other < 1024 { tokens_with[other] } else { sorted.count_of(other) }
+    }
+
     if count < tokens_with.size { tokens_with[count] += 1 } else { sorted.push(count) }
   }
 
+  spec unsorted = sorted
   sorted.sort_by_int(count => -count)
-  for count in reverse 0..tokens_with.size { sorted.grow_by(tokens_with[count], count) }
+  prove every other: Size { sorted.count_of(other) == unsorted.count_of(other) } by {
+    permutation_count_of(sorted, unsorted, other)
+  }
+
+  for count in reverse 0..tokens_with.size {
+    invariant splits.is_highest_first(sorted) and every other in sorted { other >= count }
+    invariant every other: Size {
+      if other >= count { sorted.count_of(other) == uses.count_of(other) }
+    }
+
+    sorted.grow_by(tokens_with[count], count)
+  }
+
   sorted
 }
 

@@ -7,7 +7,7 @@ fn ranked(text: [u8]) -> (Split, List<List<u8>>) {
   var tallies = [Tally()]
   _ = tallies[0].add(text)
   merged = merging.merge(tallies)
-  Ranking { split, ranks } = of(merged.uses, merged.kinds)
+  Ranking { split, ranks, .. } = of(merged.uses, merged.kinds)
   var spellings = List.filled(ranks.size, List<u8>())
   for i, token in merged.tokens { spellings[ranks[i]] = tallies[0].spelling(token.id) }
   (split, spellings)

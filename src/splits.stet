@@ -1,11 +1,53 @@
 // Chooses how many byte values are stoppers. More stoppers give more codes of one byte, but fewer
 // of each greater size, so the best split depends on how often each rank is used.
+part proofs/splits
+
 import ./dense { Split }
 
 // The size of a coded text that uses each rank r `uses[r]` times.
 pub spec fn coded_size(split: Split, uses: [Size]) -> Int {
   last = uses.last() else return 0
   coded_size(split, uses[..uses.size - 1]) + last * dense.code_of(split, uses.size - 1).size
+}
+
+// That's the size of the real codes of any text that uses its ranks so often.
+pub proof fn coded_size_is_real(split: Split, uses: [Size], ranks: [Int]) {
+  require every rank in ranks { 0 <= rank < uses.size }
+  require every rank, count in uses { count == ranks.count_of(rank) }
+
+  claim dense.codes_of(split, ranks).size == coded_size(split, uses)
+
+  sizes_add_up(split, uses, ranks, uses.size)
+  size_of_all(split, ranks, uses.size)
+}
+
+pub spec fn is_highest_first(uses: [Size]) -> Bool {
+  every later in 0..uses.size {
+    every earlier in 0..later { uses[earlier] >= uses[later] }
+  }
+}
+
+// With any split, it's best to give the lowest ranks to the most used tokens.
+pub proof fn highest_first_is_best(split: Split, uses: [Size], reordered: [Size]) {
+  require is_highest_first(uses), is_permutation(reordered, uses)
+
+  claim coded_size(split, uses) <= coded_size(split, reordered)
+  decreases uses.size
+
+  permutation_size(reordered, uses)
+  if uses.size > 0 {
+    last = uses.size - 1
+    permutation_has_same_items(reordered, uses)
+    if reordered.find_where(count => count == uses[last]) is some(at) {
+      swapped = reordered.swapped(at, last)
+      permutation_swapped(reordered, at, last)
+      permutation_transitive(swapped, reordered, uses)
+      prove reordered[last] >= uses[last]
+      swap_is_no_worse(split, reordered, at)
+      without_last(swapped, uses)
+      highest_first_is_best(split, uses[..last], swapped[..last])
+    }
+  }
 }
 
 // Returns the split that gives the shortest coded text. It tries them all, since the size can have
@@ -30,6 +72,15 @@ pub fn best(uses: [Size]) -> Split {
   }
 
   chosen
+}
+
+// Returns the size of the coded text with one split.
+pub fn size_with(split: Split, uses: [Size]) -> Int {
+  require split < 256 or uses.size <= 256
+
+  claim result == coded_size(split, uses)
+
+  measure(split, uses, running_totals(uses))
 }
 
 // Item r of the result is the total use of the ranks below r.
@@ -69,23 +120,4 @@ fn measure(split: Split, uses: [Size], totals: [Int]) -> Int {
   }
 
   size
-}
-
-proof fn same_size_adds_up(
-  split: Split,
-  uses: [Size],
-  totals: [Int],
-  low: Int,
-  high: Int,
-  code_size: Int,
-) {
-  require are_totals(totals, uses), 0 <= low <= high <= uses.size
-  require every rank in low..high { dense.code_of(split, rank).size == code_size }
-
-  claim coded_size(split, uses[..high])
-    == coded_size(split, uses[..low]) + code_size * (totals[high] - totals[low])
-
-  if low < high {
-    same_size_adds_up(split, uses, totals, low, high - 1, code_size)
-  }
 }
