@@ -3,6 +3,7 @@
 // to the size of the text, so those tokens are sorted by `order_key`. A search can then find one by
 // bisection, and neighbors share more of their spelling.
 import ./dense { Split }
+import ./places
 import ./splits
 import ./vocabulary { Spelled }
 
@@ -62,21 +63,11 @@ pub fn of(uses: [Size], kinds: [Kind]) -> Ranking {
 
   // A group is the tokens of one kind that have codes of one size.
   var quotas = quotas_for(split, by_rank)
-  var next_ranks = List.filled(quotas.size * Kind.all.size + 1, u32(0))
   groups = List.filled_by(uses.size, i => {
-    group = admit(edit quotas, uses[i]) * Kind.all.size + Int(kinds[i])
-    next_ranks[group + 1] += 1
-    u32(group)
+    u32(admit(edit quotas, uses[i]) * Kind.all.size + Int(kinds[i]))
   })
 
-  for group in 1..next_ranks.size { next_ranks[group] += next_ranks[group - 1] }
-  var ranks = groups
-  for edit rank in ranks {
-    group = rank
-    rank = next_ranks[group]
-    next_ranks[group] += 1
-  }
-
+  ranks = places.of(groups, quotas.size * Kind.all.size)
   Ranking { split, ranks, coded_size: splits.size_with(split, by_rank) }
 }
 
