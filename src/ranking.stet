@@ -2,8 +2,10 @@
 // going to the first in alphabetical order. Among codes of one size, the order makes no difference
 // to the size of the text, so those tokens are sorted by `order_key`. A search can then find one by
 // bisection, and neighbors share more of their spelling.
+part proofs/ranking
+
 import ./dense { Split }
-import ./places
+import ./places { all_places, as_ints, below, place_of }
 import ./splits
 import ./vocabulary { Spelled }
 
@@ -34,9 +36,41 @@ pub spec fn is_in_order(split: Split, all: [Spelled]) -> Bool {
 
 pub spec fn key_of(token: Spelled) -> (Int, [u8]) { order_key(token.spelling, token.is_word) }
 
+spec fn are_alphabetical(tokens: [Spelled], kinds: [Kind]) -> Bool {
+  tokens.size == kinds.size and every i, token in tokens {
+    kinds[i] == kind_of(token.spelling, token.is_word)
+      and every earlier in 0..i { tokens[earlier].spelling < token.spelling }
+  }
+}
+
+spec fn are_listed_by(tokens: [Spelled], ranks: [Int], listed: [Spelled]) -> Bool {
+  listed.size == ranks.size and every i, rank in ranks { listed.get(rank) == tokens.get(i) }
+}
+
+// The size of a coded text in which each token has its rank, and is used so many times.
+spec fn size_of_codes(split: Split, uses: [Size], ranks: [Int]) -> Int {
+  range_list(0, uses.size).sum(i => (uses.get(i) else 0) * code_size(split, ranks.get(i) else 0))
+}
+
+spec fn code_size(split: Split, rank: Int) -> Int { dense.code_of(split, rank).size }
+
 // Takes the uses and the kind of each token, in alphabetical order.
 pub fn of(uses: [Size], kinds: [Kind]) -> Ranking {
   require uses.size == kinds.size
+
+  // Each rank goes to one token.
+  claim is_permutation(as_ints(result.ranks), range_list(0, uses.size))
+
+  // Listed by rank, the tokens are in the order that a lookup relies on.
+  claim every tokens: List<Spelled> {
+    every listed: List<Spelled> {
+      if are_alphabetical(tokens, kinds) and are_listed_by(tokens, as_ints(result.ranks), listed) {
+        is_in_order(result.split, listed)
+      }
+    }
+  }
+
+  claim result.coded_size == size_of_codes(result.split, uses, as_ints(result.ranks))
 
   // No split gives a shorter coded text, whichever ranks the tokens are given.
   claim result.split < 256 or uses.size <= 256
@@ -61,14 +95,63 @@ pub fn of(uses: [Size], kinds: [Kind]) -> Ranking {
     splits.highest_first_is_best(other, by_rank, reordered)
   }
 
-  // A group is the tokens of one kind that have codes of one size.
-  var quotas = quotas_for(split, by_rank)
-  groups = List.filled_by(uses.size, i => {
-    u32(admit(edit quotas, uses[i]) * Kind.all.size + Int(kinds[i]))
-  })
+  ranges = dense.rank_ranges(split, by_rank.size)
+  proof ranges_are_apart(split, ranges, by_rank.size)
+  groups = groups_of(uses, kinds, by_rank, ranges)
+  spec keys = as_ints(groups)
+  ranks = places.of(groups, ranges.size * Kind.all.size)
 
-  ranks = places.of(groups, quotas.size * Kind.all.size)
+  proof places.each_place_is_used_once(keys)
+  prove every i in 0..uses.size { has_size_of_its_group(split, uses, keys, i) } by {
+    rank_is_in_its_range(split, uses, kinds, ranges, keys, i)
+  }
+
+  proof sizes_agree(split, uses, by_rank, keys)
+  prove every tokens: List<Spelled> {
+    every listed: List<Spelled> {
+      if are_alphabetical(tokens, kinds) and are_listed_by(tokens, all_places(keys), listed) {
+        is_in_order(split, listed)
+      }
+    }
+  } by {
+    listed_in_order(split, uses, kinds, ranges, keys, tokens, listed)
+  }
+
   Ranking { split, ranks, coded_size: splits.size_with(split, by_rank) }
+}
+
+// A group is the tokens of one kind that have codes of one size.
+fn groups_of(uses: [Size], kinds: [Kind], by_rank: [Size], ranges: [(Size, Size)]) -> List<u32> {
+  require uses.size == kinds.size
+  proved require is_sorted_from(uses, by_rank) and are_ranges(ranges, by_rank.size)
+
+  claim are_groups(uses, kinds, ranges, as_ints(result))
+
+  var quotas = quotas_for(ranges, by_rank), groups = List<u32>()
+  prove every j in 0..ranges.size { is_quota_after(uses, by_rank, ranges[j], 0, quotas[j]) } by {
+    first_quota(uses, by_rank, ranges[j], quotas[j])
+  }
+
+  groups.reserve(uses.size)
+  for i, count in uses {
+    invariant quotas.size == ranges.size
+      and every j in 0..ranges.size { is_quota_after(uses, by_rank, ranges[j], i, quotas[j]) }
+    invariant groups.size == i
+      and every earlier, group in groups { is_group_of(uses, kinds, ranges, earlier, group) }
+
+    spec before = quotas
+    range = admit(edit quotas, count)
+    proof admitted_to_its_range(uses, by_rank, ranges, i, before, range)
+    prove every j in 0..ranges.size {
+      is_quota_after(uses, by_rank, ranges[j], i + 1, quotas[j])
+    } by {
+      next_quota(uses, by_rank, ranges[j], i, before[j], quotas[j])
+    }
+
+    groups.push(u32(range * Kind.all.size + Int(kinds[i])))
+  }
+
+  groups
 }
 
 // Most tokens are used only a few times, so those are sorted by counting.
@@ -109,17 +192,36 @@ fn highest_first(uses: [Size]) -> List<Size> {
 // many.
 type Quota { least_uses: Size, ties: Size }
 
-fn quotas_for(split: Split, by_rank: [Size]) -> List<Quota> {
-  dense.rank_ranges(split, by_rank.size).map(((start, end)) => {
+fn quotas_for(ranges: [(Size, Size)], by_rank: [Size]) -> List<Quota> {
+  proved require splits.is_highest_first(by_rank) and are_ranges(ranges, by_rank.size)
+
+  claim result.size == ranges.size
+    and every j, quota in result { is_full_quota(by_rank, ranges[j], quota) }
+
+  var quotas = List<Quota>()
+  for j, (start, end) in ranges {
+    invariant quotas.size == j
+      and every earlier, quota in quotas { is_full_quota(by_rank, ranges[earlier], quota) }
+
     least_uses = by_rank[end - 1]
     more_used = by_rank[start..end].partition_point(count => count > least_uses)
-    Quota { least_uses, ties: end - start - more_used }
-  })
+    quotas.push(Quota { least_uses, ties: end - start - more_used })
+  }
+
+  quotas
 }
 
 // Returns the first quota that has a place for a token with so many uses.
 inline fn admit(edit quotas: [Quota], uses: Size) -> Size {
+  claim result < quotas.size and is_first_with_place(old quotas, uses, result)
+  claim every j, quota in quotas {
+    quota.least_uses == (old quotas)[j].least_uses
+      and quota.ties == (old quotas)[j].ties - Int(j == result and uses == quota.least_uses)
+  }
+
   for i, edit quota in quotas {
+    invariant quotas == old quotas and every j in 0..i { not quotas[j].has_place_for(uses) }
+
     if uses > quota.least_uses { return i }
     if uses == quota.least_uses and quota.ties > 0 {
       quota.ties -= 1
