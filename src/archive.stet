@@ -28,8 +28,8 @@ pub table Problem | message: Str {
 
 type Source = file(io.File) | memory(List<u8>)
 
-// Only the index has been checked when an archive is opened. A command has to `scan` it before it
-// prints or saves anything.
+// Only the index has been checked when an archive is opened. The claims in main.stet make each
+// command `scan` it before it prints or saves anything.
 pub type Archive {
   source: Source,
   pub readonly size: Size,
@@ -84,6 +84,11 @@ fn Source.read(self, start: Size, edit into: [u8]) {
 // Reads the parts `first..end` into the start of the buffer. They're checked each time, in case the
 // file has changed.
 fn Archive.read_parts(self, first: Size, end: Size, edit buffer: List<u8>) {
+  claim if succeeds {
+    size = @index.start_of(end) - @index.start_of(first)
+    0 <= size <= buffer.size and @index.is_intact(first, end, buffer[..size])
+  }
+
   size = @index.start_of(end) - @index.start_of(first)
   if buffer.size < size { buffer = List.filled(size, u8(0)) }
   @source.read(@index.start_of(first), edit buffer[..size])
@@ -100,8 +105,17 @@ inline fn Archive.part_in(self, bytes: [u8], first: Size, part: Size) -> [u8] {
 
 // Divides the parts `first..end` into runs of at most `max_bytes`, or else of one part.
 fn Archive.runs(self, first: Size, end: Size, max_bytes: Size) -> List<(Size, Size)> {
+  claim every part in first..end {
+    any (low, high) in result { low <= part < high }
+  }
+
   var runs = List<(Size, Size)>(), start = first
-  for part in first + 1..=end {
+  for part in first + 1..end + 1 {
+    invariant first <= start < part and (part <= end or start >= end)
+    invariant every earlier in first..start {
+      any (low, high) in runs { low <= earlier < high }
+    }
+
     if part == end or @index.start_of(part + 1) - @index.start_of(start) > max_bytes {
       runs.push((start, part))
       start = part
@@ -125,24 +139,53 @@ pub fn Archive.scan<R: Copy + Owned, E: Copy>(
   self,
   visit: concurrent fn([Newsletter]) -> List<R> fails E,
 ) -> List<R> {
-  first_newsletter = 1 + @index.page_count()
-  shares = @runs(0, @index.part_count(), if @size < min_size_to_share { @size } else { share_size })
-  results = cores.map(shares, share => {
-    var found = List<R>(), bytes = List.filled(min(read_size, @size), u8(0))
-    for (first, end) in @runs(share.0, share.1, read_size) {
-      @read_parts(first, end, edit bytes)
-      var batch = List<Newsletter>()
-      for part in max(first, first_newsletter)..end {
-        batch.push(newsletters.parse(part - first_newsletter, @part_in(bytes, first, part)))
-      }
-
-      found.append(visit(batch))
+  claim if succeeds {
+    every part in 0..@index.part_count() {
+      any Archive.scan_share(_, start, stop, _) returned _ { start <= part < stop }
     }
+  }
 
-    found
-  })
+  shares = @runs(0, @index.part_count(), if @size < min_size_to_share { @size } else { share_size })
+  results = cores.map(shares, share => @scan_share(share.0, share.1, visit))
+  prove every (low, high) in shares {
+    any Archive.scan_share(_, start, stop, _) returned _ { start == low and stop == high }
+  }
 
   results.flatten()
+}
+
+fn Archive.scan_share<R: Copy + Owned, E: Copy>(
+  self,
+  start: Size,
+  stop: Size,
+  visit: concurrent fn([Newsletter]) -> List<R> fails E,
+) -> List<R> {
+  claim if succeeds {
+    every part in start..stop { has_checked(part) }
+  }
+
+  first_newsletter = 1 + @index.page_count()
+  var found = List<R>(), bytes = List.filled(min(read_size, @size), u8(0))
+  runs = @runs(start, stop, read_size)
+  for i, (first, end) in runs {
+    invariant every (low, high) in runs[..i] {
+      every part in low..high { has_checked(part) }
+    }
+
+    @read_parts(first, end, edit bytes)
+    var batch = List<Newsletter>()
+    for part in max(first, first_newsletter)..end {
+      batch.push(newsletters.parse(part - first_newsletter, @part_in(bytes, first, part)))
+    }
+
+    found.append(visit(batch))
+  }
+
+  found
+}
+
+spec fn has_checked(part: Int) -> Bool {
+  any Archive.read_parts(_, first, end, _) returned _ { first <= part < end }
 }
 
 // What an archive says about a newsletter, apart from its text.

@@ -11,6 +11,17 @@ import ./spelling { Speller }
 import ./summary
 import ./unpacking
 
+// No command prints or unpacks anything until a scan has checked all of the one archive that it
+// opens.
+claim before io.with_stdout(_) { Archive.scan returned _ }
+claim before io.Folder.open_or_create(_) { Archive.scan returned _ }
+claim before archive.open(_) { not archive.open called }
+claim never uses archive.of_bytes except [archive.open]
+
+// There's no other way to print or to change a file. These two have their own claims.
+claim never uses Stdout except [io.with_stdout, cli.read, cli.report]
+claim never uses files except [files.read, packing.pack, unpacking.unpack]
+
 // These are the codes that grep uses.
 const not_found_code = 1
 const failure_code = 2
@@ -50,18 +61,16 @@ fn print_matches(opened: Archive, text: Str, options: Search) -> Bool {
     fail Refusal { message: "the phrase needs at least one letter or digit" }
   }
 
-  var is_found = false
+  found = search.find(opened, phrase)
   io.with_stdout(add => {
     if options.count {
-      count = search.count(opened, phrase)
-      add("{count}\n")
-      is_found = count > 0
-    } else {
-      is_found = search.report(opened, phrase, options.context, add)
+      add("{found?.count() else 0}\n")
+    } else if found is some(matches) {
+      search.report(opened, matches, options.context, add)
     }
   })
 
-  is_found
+  found is not none
 }
 
 fn show(opened: Archive, name: Str) {
@@ -81,7 +90,10 @@ fn run(command: Command) -> u8 {
     }
     :unpack(file, options) => unpacking.unpack(archive.open(file.path()), options.into.path())
     :show(file, name) => show(archive.open(file.path()), name)
-    :info(file) => io.with_stdout(add => add(summary.of(archive.open(file.path()))))
+    :info(file) => {
+      text = summary.of(archive.open(file.path()))
+      io.with_stdout(add => add(text))
+    }
   }
 
   0

@@ -17,13 +17,13 @@ type Hit { number: Size, matches: Size, text_size: Size }
 // A line of prose has about this many bytes of codes.
 const usual_line_size = 20
 
-pub fn count(packed: Archive, phrase: Phrase) -> Int {
-  (_, hits) = find(packed, phrase) else return 0
-  hits.sum(hit => hit.matches)
-}
+// The newsletters that have a phrase. There's at least one.
+pub type Found { query: Query, hits: List<Hit> }
 
-// Checks the whole archive as it goes. Returns none if the phrase has a token that's nowhere.
-fn find(packed: Archive, phrase: Phrase) -> (Query, List<Hit>)? {
+pub fn Found.count(self) -> Int { @hits.sum(hit => hit.matches) }
+
+// Checks the whole archive as it goes. Returns none if the phrase is nowhere.
+pub fn find(packed: Archive, phrase: Phrase) -> Found? {
   common = spelling.common_tokens(packed, 0)
   var looking_up = Speller(packed, common)
   query = phrase.encode(edit looking_up) else {
@@ -43,14 +43,12 @@ fn find(packed: Archive, phrase: Phrase) -> (Query, List<Hit>)? {
     found
   })
 
-  (query, hits)
+  if hits.is_empty() { none } else { Found { query, hits } }
 }
 
-// Passes `add` each line that a match touches, and `context` more lines on each side. Returns
-// whether there was a match.
-pub fn report<E>(packed: Archive, phrase: Phrase, context: Size, add: fn([u8]) fails E) -> Bool {
-  (query, hits) = find(packed, phrase) else return false
-  if hits.is_empty() { return false }
+// Passes `add` each line that a match touches, and `context` more lines on each side.
+pub fn report<E>(packed: Archive, found: Found, context: Size, add: fn([u8]) fails E) {
+  Found { query, hits } = found
   lines_shown = hits.sum(hit => hit.lines_shown(context))
   common =
     spelling.common_tokens(packed, Int(min(lines_shown * usual_line_size, i128(packed.size))))
@@ -59,7 +57,7 @@ pub fn report<E>(packed: Archive, phrase: Phrase, context: Size, add: fn([u8]) f
   // A huge newsletter's lines are passed on one by one, and never gathered in memory.
   if lines_shown <= lines_per_job or hits.any(hit => hit.text_size > max_text_per_job) {
     printing.report(hits, add)
-    return true
+    return
   }
 
   for round in jobs_for(hits, context).chunks(jobs_per_round) {
@@ -71,8 +69,6 @@ pub fn report<E>(packed: Archive, phrase: Phrase, context: Size, add: fn([u8]) f
 
     for output in outputs { add(output) }
   }
-
-  true
 }
 
 // This is a guess, since lines may have several matches, or be shared as context.

@@ -4,8 +4,10 @@ import ./samples { Version }
 fn reported(bytes: [u8], phrase: [u8], context: Size) -> List<u8> {
   wanted = Phrase.parse(phrase) else panic("each test's phrase has a word")
   var out = List<u8>()
-  is_found = report(archive.of_bytes(bytes), wanted, context, row => out.extend(row))
-  expect is_found == (out.size > 0)
+  packed = archive.of_bytes(bytes)
+  found = find(packed, wanted) else return out
+  report(packed, found, context, row => out.extend(row))
+  expect out.size > 0
   out
 }
 
@@ -64,8 +66,8 @@ test "the report is that of a search of the originals" (
   bytes = samples.packed_as(each(Version.all), texts)
   expect reported(bytes, phrase, Int(context) % 3)
     == reported_plainly(texts, phrase, Int(context) % 3)
-  expect count(archive.of_bytes(bytes), Phrase.parse(phrase) else panic("it has a word"))
-    == texts.sum(text => plain.matches(text, phrase).size)
+  found = find(archive.of_bytes(bytes), Phrase.parse(phrase) else panic("it has a word"))
+  expect (found?.count() else 0) == texts.sum(text => plain.matches(text, phrase).size)
 }
 
 test "line numbers are right in texts of many blocks" {
