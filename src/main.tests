@@ -1,8 +1,9 @@
 // These tests run the real main on a simulated machine.
 import server/scenarios {
   CommandResult, check_all_or_nothing, check_concurrent, read_file, read_file_bytes, run_command,
-  write_file,
+  write_file, power_loss, remove_file, main_host,
 }
+import sim
 import ./samples
 
 const may = "Village News\n\nThe old mill is for sale.\nMr. Smith's  bid was £500.\n"
@@ -203,6 +204,87 @@ test "whatever fails, a newsletter is unpacked whole or not at all" with scenari
   with_archive_of_two(() => {
     expect run_command("pack june.txt -o one.pack") == CommandResult {}
     check_all_or_nothing("unpack one.pack --into out")
+  })
+}
+
+// That's enough for two writers, and for one of them and the folders to sync the whole disk.
+const issues: List<(Text, Text)> = List.filled_by(44, n => ("{n * 3 / 4}/a/{n}.txt", "issue {n}"))
+
+fn with_archive_of_issues(scene: fn()) {
+  scenarios.run(main, autostart: false, () => {
+    for (name, text) in issues { write_file(name, text) }
+    expect run_command("pack {issues.map(issue => issue.0).join(" ")} -o all.pack")
+      == CommandResult {}
+    power_loss()
+    scene()
+  })
+}
+
+fn are_all_unpacked() -> Bool {
+  issues.all(((name, text)) => read_file("out/{name}") == text)
+}
+
+test "whatever fails while several writers unpack, no file is wrong and a second run finishes"
+    with scenarios {
+  set_time_limit(300s)
+  is_power_cut_first = each(false, true)
+  with_archive_of_issues(() => {
+    first_run = simulate(() => run_command("unpack all.pack --into out"))
+    if is_power_cut_first { power_loss() }
+    if first_run.exit_code == 0 { expect are_all_unpacked() }
+    for (name, text) in issues { expect (read_file("out/{name}") else text) == text }
+
+    expect run_command("unpack all.pack --into out") == CommandResult {}
+    power_loss()
+    expect are_all_unpacked()
+  })
+}
+
+test "a newsletter that's saved while they're being unpacked isn't overwritten" with scenarios {
+  with_archive_of_two(() => {
+    operation = each(1..=80)
+    write_file("out/other.txt", "")
+    (_, saved) = sim.pause_at_file_operation(
+      operation,
+      1m,
+      () => run_command("unpack news.pack --into out"),
+      _ => write_file("out/june.txt", "corrected"),
+    )
+    if operation == 80 { expect saved is none }
+    expect read_file("out/june.txt") == if saved is none { june } else { "corrected" }
+  })
+}
+
+// No system can rename a file only if what it replaces is unchanged, so a gap is left between the
+// last look and the rename. By then the whole archive has been written under a hidden name.
+test "a newsletter that's saved under the output's name while it's being packed isn't overwritten"
+    with scenarios {
+  with_archive_of_two(() => {
+    expected = read_file_bytes("news.pack") else panic("it was just packed")
+    remove_file("news.pack")
+    if each(false, true) {
+      expect run_command("pack june.txt -o news.pack") == CommandResult {}
+    }
+
+    operation = each(1..=40)
+    (packed, was_written) = sim.pause_at_file_operation(
+      operation,
+      1m,
+      () => run_command("pack 1947/may.txt june.txt -o news.pack"),
+      _ => {
+        var is_written = false
+        main_host().edit_disk(disk => { is_written = disk.files.values().has(expected) })
+        write_file("news.pack", "Fete")
+        is_written
+      },
+    )
+
+    if operation == 40 { expect was_written is none }
+    if was_written == false {
+      expect read_file("news.pack") == "Fete"
+      expect packed
+        == refused("the output already exists and isn't an archive, so it was left alone")
+    }
   })
 }
 

@@ -21,7 +21,7 @@ pub fn pack(files: [cli.File], out: Path) {
   old = io.stat(out)
   if not is_replaceable(out, old) {
     check_not_an_input(out, files)
-    fail Refusal { message: "the output already exists and isn't an archive, so it was left alone" }
+    fail output_is_not_an_archive()
   }
 
   packers = count(files, stored_names, old) catch e {
@@ -51,6 +51,10 @@ fn is_replaceable(out: Path, old: io.Stat?) -> Bool {
 
 fn check_not_an_input(out: Path, inputs: [cli.File]) {
   if inputs.any(input => io.is_same_file(input.path(), out)) { fail output_is_an_input() }
+}
+
+fn output_is_not_an_archive() -> Refusal {
+  Refusal { message: "the output already exists and isn't an archive, so it was left alone" }
 }
 
 fn output_is_an_input() -> Refusal {
@@ -131,5 +135,10 @@ fn save(plan: Plan, out: Path) {
 
     writer = take saving.writer
     writer.add(saving.ledger.ending())
+
+    // Someone may have saved a newsletter there meanwhile, so this looks again, after the slow
+    // part.
+    writer.sync()
+    if not is_replaceable(out, io.stat(out)) { fail output_is_not_an_archive() }
   })
 }
