@@ -12,6 +12,21 @@ import ./refusals { Refusal }
 const max_packers = 8
 
 pub fn pack(files: [cli.File], out: Path) {
+  claim never uses files except [
+    files.read,
+    io.save,
+    file_changes.save_by_writer,
+    file_changes.Writer.add,
+    file_changes.Writer.sync,
+  ]
+
+  // It only writes where it has seen no file, an empty one or an archive.
+  claim before io.save(path, _, _) {
+    last io.stat(path) returned some(stat) and stat.kind is not :file
+  }
+
+  claim before file_changes.save_by_writer(path, _, _) { saw_no_newsletter(path) }
+
   stored_names = files.map(file => name_for(file))
   if names.find_clash(stored_names) is some(name) {
     fail Refusal { message: "two of the files would both need the name {name}" }
@@ -34,6 +49,17 @@ pub fn pack(files: [cli.File], out: Path) {
     io.save(out, plan.bytes())
   } else {
     save(plan, out)
+  }
+}
+
+spec fn saw_no_newsletter(path: Path) -> Bool {
+  last io.stat(path) returned found
+    and if found is some(stat) { stat.size == 0 or saw_signature(path) } else { true }
+}
+
+spec fn saw_signature(path: Path) -> Bool {
+  any io.File.read_exact(file, at, _) returned some(start) {
+    file.name == path.display() and at == 0 and start == "NEWSPACK\u{0}".bytes
   }
 }
 
@@ -112,6 +138,10 @@ fn count_share(files: [cli.File], stored_names: [Name], output: io.Stat?) -> Sha
 }
 
 fn read_input(input: cli.File, output: io.Stat?) -> List<u8> {
+  claim if succeeds and output is some(stat) {
+    any io.File.stat(_) returned own { not own.is_same_file(stat) }
+  }
+
   file = io.open(input.path())
   if output is some(stat) and file.stat().is_same_file(stat) { fail output_is_an_input() }
   file.read_all()
