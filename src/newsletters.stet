@@ -8,6 +8,7 @@ import cursor
 import leb128
 import ./archive { Problem }
 import ./breaks { Breaks, block_size }
+import ./dense { Count }
 import ./names { Name }
 
 // `number` is its place in the archive. The rest are still the bytes that it was read from.
@@ -31,7 +32,9 @@ pub fn parse(number: Size, bytes: [u8]) -> Newsletter {
 pub inline fn read(number: Size, edit input: cursor.Cursor) -> Newsletter {
   name = input.length_prefixed().utf8() else fail Problem.damaged
   if not names.stays_below(name) { fail Problem.damaged }
-  text_size = input.varint_size()
+
+  // The text was once in memory, and a larger size could make a line number overflow.
+  text_size = Count.of(input.varint_size()) else fail Problem.damaged
   coded = input.length_prefixed()
   rest = input.rest
   var newlines = 0

@@ -46,12 +46,16 @@ done
 
 [ "$("$PROGRAM" search news.pack --count chedi)" -eq "$(grep -owF chedi ./*.txt | wc -l)" ]
 
-# Damage anywhere is found before anything is printed, whichever core reads that part.
+# Damage anywhere is found before anything is printed or saved, whichever core reads that part.
 size=$(wc -c < news.pack)
 for at in 100 100000 $((size / 2)) $((size - 30000)) $((size - 1000)); do
   cp news.pack damaged.pack
   printf 'damage' | dd of=damaged.pack bs=1 seek="$at" conv=notrunc 2> /dev/null
-  code=0
-  "$PROGRAM" search damaged.pack che > found 2> /dev/null || code=$?
-  [ "$code" -eq 2 ] && [ ! -s found ] || { echo "damage at $at was missed"; exit 1; }
+  for command in "search damaged.pack che" "search damaged.pack nowhere" "info damaged.pack" \
+    "show damaged.pack 1950-01.txt" "unpack damaged.pack --into nothing"; do
+    code=0
+    "$PROGRAM" $command > found 2> /dev/null || code=$?
+    [ "$code" -eq 2 ] && [ ! -s found ] && [ ! -e nothing ] ||
+      { echo "$command missed the damage at $at"; exit 1; }
+  done
 done
