@@ -42,9 +42,14 @@ pub type Plan {
   index: Index,
   coded_size: Int,
 }
+  claim every encoder in @encoders { encoder.split == @index.split }
 
 pub fn Plan.new(take packers: List<Packer>) -> Plan {
   require packers.size > 0
+
+  claim any ranking.of(_, _) returned chosen {
+    result.index.split == chosen.split and result.coded_size == chosen.coded_size
+  }
 
   var tallies = List<Tally>(), drafts = List<(Size, Draft)>()
   for packer in take packers {

@@ -28,6 +28,7 @@ pub fn unpack(opened: Archive, into: Path) {
     file_changes.SaveBatch.stage,
   ]
   claim before file_changes.SaveBatch.stage(_, _, _, options, _) { options.overwrite is :nothing }
+  claim before io.Folder.open_or_create(path) { path.display() == into.display() }
 
   all = opened.list(_ => true)
   words = opened.first_tokens(opened.index.token_count)
