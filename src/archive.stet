@@ -111,7 +111,6 @@ fn Archive.runs(self, first: Size, end: Size, max_bytes: Size) -> List<(Size, Si
 
   var runs = List<(Size, Size)>(), start = first
   for part in first + 1..end + 1 {
-    invariant first <= start < part and (part <= end or start >= end)
     invariant every earlier in first..start {
       any (low, high) in runs { low <= earlier < high }
     }

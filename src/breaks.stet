@@ -54,9 +54,7 @@ pub fn Breaks.new(split: Split, token_count: dense.Count, take all: List<Break>)
   claim result.split == split and result.all == old all
 
   var short: [Size; 256] = [0; 256], limits = Limits {}
-  for i, Break { rank, newlines } in all {
-    invariant is_table_of(split, all[..i], short) and limits.cover(split, all[..i])
-
+  for Break { rank, newlines } in all {
     if rank < split {
       short[rank] = newlines
       limits.max_short = max(limits.max_short, u8(rank))
@@ -146,7 +144,6 @@ pub simd fn Breaks.skip(self, coded: [u8], from: Size, to: Size, limit: Int) -> 
 
       bit = masks.first_set_bit(ends)
       last = offset + bit
-      prove @is_lane_right(coded, offset, size, short, long, bit)
       proof none_between(self, coded, from, offset, size, short, long, next, bit)
       (start, newlines) = if dense.is_code_start(@split, coded, last) {
         (last, @short[coded[last]])
@@ -240,7 +237,6 @@ fn Breaks.long_code_ending_at(self, coded: [u8], last: Size) -> (Size, Size) {
 
   start = dense.code_start(@split, coded, last)
   (rank, _) = dense.decode(@split, @token_count, coded, start) else fail dense.BadCode {}
-  prove rank == dense.rank_ending_at(@split, coded, last)
   proof found_by_rank(@all)
   found = @all.get(@all.partition_point(each_one => each_one.rank < rank))
   (start, if found is some(next) and next.rank == rank { next.newlines } else { 0 })
@@ -255,9 +251,6 @@ pub fn Breaks.count_by_block(self, coded: [u8]) -> List<Int> {
 
   var counts = List<Int>()
   for block in 0..coded.size / block_size {
-    invariant counts.size == block
-      and every earlier, count in counts { @is_count_of_block(coded, earlier, count) }
-
     (start, end) = (block * block_size, (block + 1) * block_size)
     (stop, newlines) = @skip(coded, start, end, Int.max_value())
     if stop != end { panic("no text has so many lines") }

@@ -34,17 +34,14 @@ pub fn short_codes(split: Split, count: Size) -> List<u32> {
   codes.reserve(count + split)
   for first in 0..count by split {
     invariant codes.size == first
-    invariant every rank, code in codes { is_short_code(split, rank, code) }
 
     code = dense.encode(split, first)
     if code.size > 3 { break }
     for stopper in 0..split {
-      invariant codes.size == first + stopper
       invariant every rank, other in codes { is_short_code(split, rank, other) }
 
       short = with_stopper(code, u8(stopper))
       prove (first + stopper) / split == first / split and (first + stopper) % split == stopper
-      prove is_short_code(split, first + stopper, short)
       codes.push(short)
     }
   }
@@ -112,14 +109,12 @@ pub fn Encoder.encode(self, ids: tally.Ids, edit out: List<u8>) {
   for id in ids.escaped.first_items(block_size) { @codes.prefetch(id) }
   var first: Size = 0
   while first < ids.short.size {
-    invariant first <= ids.short.size
+    // The buffer is empty between blocks.
     invariant out == old out + dense.codes_of(@split, ranks_of(@all_ranks, ids, first))
-    invariant escapes == ids.short[..first].count(id => id == tally.escape)
 
     block = ids.short[first..].first_items(block_size)
     var done: Size = 0, size: Size = 0
     loop {
-      invariant done <= block.size
       invariant size <= buffer.size
         and out + buffer[..size]
           == old out + dense.codes_of(@split, ranks_of(@all_ranks, ids, first + done))
@@ -136,9 +131,6 @@ pub fn Encoder.encode(self, ids: tally.Ids, edit out: List<u8>) {
       escapes += Int(block[done] == tally.escape)
       done += 1
       code = @codes[id]
-      prove dense.codes_of(@split, ranks_of(@all_ranks, ids, first + done))
-        == dense.codes_of(@split, ranks_of(@all_ranks, ids, first + done - 1))
-          + dense.code_of(@split, @all_ranks[id])
       if code != 0 {
         size = put_short_code(code, edit buffer, size)
         prove bytes_of(code) == dense.code_of(@split, @all_ranks[id])
@@ -155,10 +147,8 @@ pub fn Encoder.encode(self, ids: tally.Ids, edit out: List<u8>) {
 }
 
 spec fn bytes_of(short: u32) -> [u8] {
-  [u8.wrap(byte_of(short, 0)), u8.wrap(byte_of(short, 1)), u8.wrap(byte_of(short, 2))][..min(
-    Int(short >> 24),
-    3,
-  )]
+  bytes = [u8.wrap(byte_of(short, 0)), u8.wrap(byte_of(short, 1)), u8.wrap(byte_of(short, 2))]
+  bytes[..min(Int(short >> 24), 3)]
 }
 
 // The short codes of `ids[from..to]`, one after another.
@@ -195,9 +185,6 @@ simd fn encode_run(
 
   var at = start
   for i in from..ids.size {
-    invariant at <= buffer.size
-      and buffer[..at] == (old buffer)[..start] + run_of(codes, ids, from, i)
-
     code = codes[ids[i]]
     if code == 0 { return (i, at) }
     at = put_short_code(code, edit buffer, at)
@@ -225,8 +212,6 @@ pub fn Decoder.new(split: Split) -> Decoder {
 
   var seconds = [u32(0); 256], thirds = [u32(0); 256]
   for byte in split..256 {
-    invariant are_weights(split, seconds, thirds, byte)
-
     seconds[byte] = u32((byte - split + 1) * split)
     thirds[byte] = u32((byte - split + 1) * split * (256 - split))
   }
@@ -271,7 +256,6 @@ pub simd fn Decoder.decode_run(
   (last_stopper, slots) = (u8(@split - 1), words.slots[..words.size * slot_size])
   var at = from, after_word = Int(@is_after_word)
   while at < to {
-    invariant from <= at <= to and 0 <= after_word <= 1
     invariant if is_aligned {
       dense.is_code_start(@split, coded, at)
         and start.then_ranks(all, ranks_in(@split, coded, from, at)) == prose(out, after_word)
@@ -287,7 +271,6 @@ pub simd fn Decoder.decode_run(
     while left != 0 {
       invariant 0 <= next <= 64 and (next == 0 or has_bit(ends, next - 1))
       invariant every k in 0..64 { has_bit(left, k) == (k >= next and has_bit(ends, k)) }
-      invariant size <= @buffer.size and 0 <= after_word <= 1 and at + next <= to
       invariant if is_aligned {
         start.then_ranks(all, ranks_in(@split, coded, from, at + next))
           == prose(out + @buffer[..size], after_word)

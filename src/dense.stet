@@ -138,8 +138,6 @@ pub fn decode(split: Split, ranks: Count, coded: [u8], at: Size) -> (Size, Size)
         if are_continuers(split, coded, at, last) {
           rank_ending_at(split, coded, last) >= number_before(split, coded, i + 1)
         }
-      } by {
-        numbers_grow(split, coded, i + 1, last)
       }
 
       return none
@@ -183,7 +181,6 @@ pub fn rank_ranges(split: Split, count: Size) -> List<(Size, Size)> {
   spec var next = 1
   var ranges = List<(Size, Size)>(), start: Size = 0, codes: Int = split
   while start < count {
-    invariant start <= count and are_rank_ranges(split, ranges, start)
     invariant 0 <= first <= next and next == first * (256 - split) + 1
     invariant if start < count {
       start == first * split and codes == (next - first) * split and codes > 0
@@ -380,9 +377,7 @@ pub proof fn codes_match_as_ranks_do(split: Split, text: [Int], phrase: [Int], i
   if is_match(split, coded, codes_of(split, phrase), at) {
     reads_back_at(split, phrase, coded, at)
     ranks_join(split, coded, at, at + codes_of(split, phrase).size, coded.size)
-    prove text[i..][..phrase.size] == phrase
   } else if i + phrase.size <= text.size and text[i..i + phrase.size] == phrase {
     codes_join(split, phrase, text[i + phrase.size..])
-    prove text[i..] == phrase + text[i + phrase.size..]
   }
 }

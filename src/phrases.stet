@@ -128,10 +128,8 @@ pub fn Query.matches(self, edit speller: Speller, coded: [u8]) -> List<Size> {
   }
 
   spec is_same_split = speller.packed.index.split == @split
-  proof dense.ends_with_stopper(@split, @ranks)
   var found = List<Size>(), from: Size = 0
   while dense.find(@split, coded, @codes, from) is some(at) {
-    invariant speller.follows(old speller)
     invariant every i, place in found {
       place < from
         and dense.is_match(@split, coded, @codes, place)
@@ -146,7 +144,6 @@ pub fn Query.matches(self, edit speller: Speller, coded: [u8]) -> List<Size> {
       }
     }
 
-    prove coded[at + @codes.size - 1] < @split
     if has_before(edit speller, coded, at, @phrase.lead)
         and has_after(edit speller, coded, at + @codes.size, @phrase.tail) {
       found.push(at)
@@ -232,7 +229,6 @@ fn fetch_at(edit speller: Speller, coded: [u8], at: Size) -> Size {
     dense.ranks_in(split, coded, at, coded.size).first() == Int(rank)
   } by {
     dense.one_code(split, coded, at, rank)
-    dense.ranks_join(split, coded, at, _end, coded.size)
   }
 
   speller.fetch(rank)

@@ -34,23 +34,15 @@ pub fn of(take keys: List<u32>, key_count: Size) -> List<u32> {
     next[Int(key) + 1] += 1
   }
 
-  for key in 1..next.size {
-    invariant next.size == key_count + 1
-    invariant every at, count in next {
-      count == if at < key { below(all, at) } else { all.count_of(at - 1) }
-    }
-
-    proof one_more_key(all, key - 1)
-    next[key] += next[key - 1]
-  }
+  for key in 1..next.size { next[key] += next[key - 1] }
 
   var places = keys
   for i, edit place in places {
-    invariant places.size == all.size
     invariant every at, other in places {
       other == if at < i { place_of(all, at) } else { all[at] }
     }
 
+    // Each key's next place comes after the lower keys, and the earlier items with that key.
     invariant every key, count in next { count == below(all, key) + all[..i].count_of(key) }
 
     key = place
@@ -73,7 +65,6 @@ pub proof fn sort_is_stable(keys: [Int], earlier: Int, later: Int) {
 
   place_is_among_its_equals(keys, earlier)
   place_is_among_its_equals(keys, later)
-  below_grows(keys, min(keys[earlier], keys[later]) + 1, max(keys[earlier], keys[later]))
   counts_grow(keys, earlier, later)
 }
 
@@ -97,6 +88,5 @@ pub proof fn each_place_is_used_once(keys: [Int]) {
   } by {
     prove range_list(0, keys.size)[place] == place
     is_there_once(places, place)
-    is_there_once(range_list(0, keys.size), place)
   }
 }

@@ -91,7 +91,6 @@ pub fn of(uses: [Size], kinds: [Kind]) -> Ranking {
       }
     }
   } by {
-    permutation_transitive(reordered, uses, by_rank)
     splits.highest_first_is_best(other, by_rank, reordered)
   }
 
@@ -136,17 +135,10 @@ fn groups_of(uses: [Size], kinds: [Kind], by_rank: [Size], ranges: [(Size, Size)
   for i, count in uses {
     invariant quotas.size == ranges.size
       and every j in 0..ranges.size { is_quota_after(uses, by_rank, ranges[j], i, quotas[j]) }
-    invariant groups.size == i
-      and every earlier, group in groups { is_group_of(uses, kinds, ranges, earlier, group) }
 
     spec before = quotas
     range = admit(edit quotas, count)
     proof admitted_to_its_range(uses, by_rank, ranges, i, before, range)
-    prove every j in 0..ranges.size {
-      is_quota_after(uses, by_rank, ranges[j], i + 1, quotas[j])
-    } by {
-      next_quota(uses, by_rank, ranges[j], i, before[j], quotas[j])
-    }
 
     groups.push(u32(range * Kind.all.size + Int(kinds[i])))
   }
@@ -161,7 +153,6 @@ fn highest_first(uses: [Size]) -> List<Size> {
   var sorted = List<Size>(), tokens_with = [0; 1024]
   sorted.reserve(uses.size)
   for i, count in uses {
-    invariant every other in sorted { other >= 1024 }
     invariant every other: Size {
       uses[..i].count_of(other)
         == if other < 1024 { tokens_with[other] } else { sorted.count_of(other) }
@@ -170,11 +161,7 @@ fn highest_first(uses: [Size]) -> List<Size> {
     if count < tokens_with.size { tokens_with[count] += 1 } else { sorted.push(count) }
   }
 
-  spec unsorted = sorted
   sorted.sort_by_int(count => -count)
-  prove every other: Size { sorted.count_of(other) == unsorted.count_of(other) } by {
-    permutation_count_of(sorted, unsorted, other)
-  }
 
   for count in reverse 0..tokens_with.size {
     invariant splits.is_highest_first(sorted) and every other in sorted { other >= count }
@@ -199,10 +186,7 @@ fn quotas_for(ranges: [(Size, Size)], by_rank: [Size]) -> List<Quota> {
     and every j, quota in result { is_full_quota(by_rank, ranges[j], quota) }
 
   var quotas = List<Quota>()
-  for j, (start, end) in ranges {
-    invariant quotas.size == j
-      and every earlier, quota in quotas { is_full_quota(by_rank, ranges[earlier], quota) }
-
+  for (start, end) in ranges {
     least_uses = by_rank[end - 1]
     more_used = by_rank[start..end].partition_point(count => count > least_uses)
     quotas.push(Quota { least_uses, ties: end - start - more_used })
@@ -220,8 +204,6 @@ inline fn admit(edit quotas: [Quota], uses: Size) -> Size {
   }
 
   for i, edit quota in quotas {
-    invariant quotas == old quotas and every j in 0..i { not quotas[j].has_place_for(uses) }
-
     if uses > quota.least_uses { return i }
     if uses == quota.least_uses and quota.ties > 0 {
       quota.ties -= 1

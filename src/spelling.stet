@@ -181,17 +181,12 @@ pub fn Speller.spell(edit self, coded: [u8], from: Size, to: Size, edit out: Lis
       coded[end - 1] < split
         and ranks_in(split, coded, from, end) == ranks_in(split, coded, from, at) + [Int(rank)]
     } by {
-      prove coded[at..end] == dense.code_of(split, rank)
       dense.one_code(split, coded, at, rank)
       dense.ranks_join(split, coded, from, at, end)
     }
 
     @fetch(rank)
     token = token_of(@common, @fetched, @first_fetched, rank)
-    prove every all: List<Spelled> {
-      if @agrees_with(all) { all.get(rank) == token.spelled() }
-    }
-
     @decoder.put(token.spelling, token.is_word, edit out)
     at = end
   }
@@ -248,15 +243,7 @@ pub fn Speller.ranks_of(edit self, wanted: [List<u8>]) -> List<Size>? {
   // An unsorted vocabulary is a single page, so `common` has all of it.
   if not @packed.is_sorted { return @common.ranks_of(wanted) }
   var ranks = List<Size>()
-  for i, token in wanted {
-    invariant @follows(old self)
-    invariant every all: List<Spelled> {
-      if @agrees_with(all) and (old self).can_look_in(all) { are_ranks_of(all, ranks, wanted[..i]) }
-    }
-
-    ranks.push(try @rank_of(token))
-  }
-
+  for token in wanted { ranks.push(try @rank_of(token)) }
   ranks
 }
 
@@ -288,7 +275,7 @@ fn Speller.rank_of(edit self, wanted: [u8]) -> Size? {
   spec token = as_token(wanted)
   ranges = dense.rank_ranges(@packed.index.split, @packed.index.token_count)
   for i, (start, end) in ranges {
-    invariant @follows(old self)
+    // The shorter codes have been ruled out.
     invariant @has_none_in(token, 0, dense.start_of_range(ranges, i))
 
     var low = start, high = end

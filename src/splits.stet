@@ -34,17 +34,11 @@ pub proof fn highest_first_is_best(split: Split, uses: [Size], reordered: [Size]
   claim coded_size(split, uses) <= coded_size(split, reordered)
   decreases uses.size
 
-  permutation_size(reordered, uses)
   if uses.size > 0 {
     last = uses.size - 1
-    permutation_has_same_items(reordered, uses)
     if reordered.find_where(count => count == uses[last]) is some(at) {
       swapped = reordered.swapped(at, last)
-      permutation_swapped(reordered, at, last)
-      permutation_transitive(swapped, reordered, uses)
-      prove reordered[last] >= uses[last]
       swap_is_no_worse(split, reordered, at)
-      without_last(swapped, uses)
       highest_first_is_best(split, uses[..last], swapped[..last])
     }
   }

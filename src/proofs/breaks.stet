@@ -108,7 +108,6 @@ proof fn lane_is_right(
   (split, at) = (breaks.split, offset + k)
   if k < size and coded[at] < split {
     rank = dense.rank_ending_at(split, coded, at)
-    prove newlines_of(breaks.all, rank) == 0 or breaks.limits.allow(split, rank)
     if before[k] >= split { last_two_bytes(split, coded, at) } else { prove rank == coded[at] }
   }
 }
@@ -120,8 +119,6 @@ proof fn last_two_bytes(split: Split, coded: [u8], last: Int) {
   claim dense.rank_ending_at(split, coded, last) % split == coded[last]
   claim split + (dense.rank_ending_at(split, coded, last) / split - 1) % (256 - split)
     == coded[last - 1]
-
-  prove dense.rank_ending_at(split, coded, last) / split == dense.number_before(split, coded, last)
 }
 
 proof fn one_more_byte(breaks: Breaks, coded: [u8], from: Int, at: Int) {
@@ -164,12 +161,7 @@ proof fn stop_before_code(breaks: Breaks, coded: [u8], from: Int, start: Int, la
   claim breaks.is_stop(coded, start, to, breaks.newlines_at(coded, last))
 
   dense.no_code_ends(breaks.split, coded, start, last)
-  dense.ranks_join(breaks.split, coded, start, last + 1, to)
-  if from <= start {
-    dense.ranks_join(breaks.split, coded, from, start, last)
-  } else {
-    dense.no_code_ends(breaks.split, coded, from, last)
-  }
+  if from <= start { dense.ranks_join(breaks.split, coded, from, start, last) }
 }
 
 spec fn ones_below(mask: u64, count: Int) -> Int {

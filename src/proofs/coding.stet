@@ -90,14 +90,7 @@ proof fn next_short_code(
   claim dense.ranks_in(split, coded, from, at + last + 1)
     == dense.ranks_in(split, coded, from, at + next) + [short_rank(seconds, thirds, block, last)]
 
-  prove every i in at + next..at + last { coded[i] >= split } by {
-    prove not has_bit(ends, i - at)
-    prove block[2 + i - at] >= split
-  }
-
-  dense.no_code_ends(split, coded, at + next, at + last)
   dense.ranks_join(split, coded, from, at + next, at + last)
-  prove coded[at + last] == block[last + 2]
   if block[last + 1] < split {
     prove dense.number_before(split, coded, at + last) == 0
   } else if block[last] < split {
@@ -105,14 +98,8 @@ proof fn next_short_code(
     prove dense.number_before(split, coded, at + last) == block[last + 1] - split + 1
   } else {
     prove last >= 2 and not has_bit(ends, last - 1) and not has_bit(ends, last - 2)
-    prove last == 2 or block[last - 1] < split
     prove dense.number_before(split, coded, at + last - 2) == 0
-    prove dense.number_before(split, coded, at + last - 1) == block[last] - split + 1
-    prove dense.number_before(split, coded, at + last)
-      == (block[last] - split + 1) * (256 - split) + block[last + 1] - split + 1
   }
-
-  prove dense.rank_ending_at(split, coded, at + last) == short_rank(seconds, thirds, block, last)
 }
 
 proof fn short_token(words: Vocabulary, rank: Int) {

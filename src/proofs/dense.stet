@@ -7,15 +7,6 @@ pub proof fn only_continuers(split: Split, number: Int) {
   if number > 0 and split < 256 { only_continuers(split, (number - 1) / (256 - split)) }
 }
 
-proof fn numbers_grow(split: Split, coded: [u8], from: Int, to: Int) {
-  require from <= to, are_continuers(split, coded, from, to)
-
-  claim number_before(split, coded, to) >= number_before(split, coded, from)
-  claim rank_ending_at(split, coded, to) >= number_before(split, coded, from)
-
-  if from < to { numbers_grow(split, coded, from, to - 1) }
-}
-
 pub proof fn ranks_join(split: Split, coded: [u8], from: Int, middle: Int, to: Int) {
   require 0 <= from <= middle <= to <= coded.size
 
@@ -55,7 +46,6 @@ pub proof fn one_code(split: Split, coded: [u8], at: Int, rank: Int) {
   last = at + continuers(split, rank / split).size
   only_continuers(split, rank / split)
   continuers_read_back(split, coded, at, rank / split)
-  prove every i in at..last { coded[i] == continuers(split, rank / split)[i - at] }
   no_code_ends(split, coded, at, last)
 }
 
@@ -78,16 +68,7 @@ proof fn reads_back_at(split: Split, ranks: [Int], coded: [u8], at: Int) {
 pub proof fn codes_join(split: Split, first: [Int], second: [Int]) {
   claim codes_of(split, first + second) == codes_of(split, first) + codes_of(split, second)
 
-  if second.size > 0 {
-    codes_join(split, first, second[..second.size - 1])
-    prove (first + second)[..first.size + second.size - 1] == first + second[..second.size - 1]
-  }
-}
-
-pub proof fn ends_with_stopper(split: Split, ranks: [Int]) {
-  require ranks.size > 0, every rank in ranks { has_code(split, rank) }
-
-  claim codes_of(split, ranks).last() is some(byte) and byte < split
+  if second.size > 0 { codes_join(split, first, second[..second.size - 1]) }
 }
 
 // The codes of a text's first ranks end where a code starts, and leave the rest of its ranks.
@@ -111,7 +92,6 @@ pub proof fn cut_between_codes(split: Split, ranks: [Int], count: Int) {
 
   (coded, at) = (codes_of(split, ranks), codes_of(split, ranks[..count]).size)
   codes_join(split, ranks[..count], ranks[count..])
-  prove ranks[..count] + ranks[count..] == ranks
   reads_back_at(split, ranks[..count], coded, 0)
   codes_read_back(split, ranks)
   ranks_join(split, coded, 0, at, coded.size)

@@ -32,6 +32,5 @@ proof fn bytes_match_as_tokens_do(query: Query, all: [Spelled], text: [Int], cod
     dense.cut_between_codes(split, text, end)
     dense.codes_join(split, text[..i], query.ranks)
     prove text[..end] == text[..i] + query.ranks
-    prove if i > 0 { dense.rank_ending_at(split, coded, at - 1) == text[i - 1] }
   }
 }

@@ -25,9 +25,6 @@ pub proof fn place_is_among_its_equals(keys: [Int], i: Int) {
   require 0 <= i < keys.size
 
   claim 0 <= below(keys, keys[i]) <= place_of(keys, i) < below(keys, keys[i] + 1) <= keys.size
-
-  one_more_key(keys, keys[i])
-  counts_grow(keys, i, keys.size)
 }
 
 proof fn is_there_once(numbers: [Int], number: Int) {

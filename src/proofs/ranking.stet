@@ -28,10 +28,6 @@ proof fn ranges_are_apart(split: Split, ranges: [(Size, Size)], count: Int) {
   require dense.are_rank_ranges(split, ranges, count)
 
   claim are_ranges(ranges, count)
-
-  prove every j in 0..ranges.size {
-    every earlier in 0..j { ranges[earlier].1 <= ranges[j].0 }
-  }
 }
 
 proof fn used_over_in_sorted(by_rank: [Size], place: Int, count: Int) {
@@ -39,23 +35,8 @@ proof fn used_over_in_sorted(by_rank: [Size], place: Int, count: Int) {
 
   claim (place < by_rank.count(other => other > count)) == (by_rank[place] > count)
 
-  prove by_rank == by_rank[..place] + by_rank[place..]
-
   if by_rank[place] > count {
-    count_join(by_rank[..place + 1], by_rank[place + 1..], other => other > count)
     prove by_rank[..place + 1].count(other => other > count) == place + 1
-  } else {
-    count_join(by_rank[..place], by_rank[place..], other => other > count)
-    prove by_rank[place..].count(other => other > count) == 0
-  }
-}
-
-proof fn used_over_is_a_count(uses: [Size], count: Int) {
-  claim used_over(uses, count) == uses.count(other => other > count)
-
-  if uses.size > 0 {
-    used_over_is_a_count(uses[..uses.size - 1], count)
-    prove use_keys(uses)[..uses.size - 1] == use_keys(uses[..uses.size - 1])
   }
 }
 
@@ -65,9 +46,6 @@ proof fn sorted_place(uses: [Size], by_rank: [Size], place: Int, count: Int) {
   claim (place < used_over(uses, count)) == (by_rank[place] > count)
 
   used_over_in_sorted(by_rank, place, count)
-  used_over_is_a_count(uses, count)
-  permutation_filter(by_rank, uses, other => other > count)
-  permutation_size(by_rank.filter(other => other > count), uses.filter(other => other > count))
 }
 
 proof fn use_at_place(uses: [Size], by_rank: [Size], i: Int) {
@@ -75,7 +53,6 @@ proof fn use_at_place(uses: [Size], by_rank: [Size], i: Int) {
 
   claim 0 <= place_by_use(uses, i) < uses.size and by_rank[place_by_use(uses, i)] == uses[i]
 
-  places.place_is_among_its_equals(use_keys(uses), i)
   sorted_place(uses, by_rank, place_by_use(uses, i), uses[i])
   sorted_place(uses, by_rank, place_by_use(uses, i), uses[i] - 1)
 }
@@ -146,30 +123,7 @@ proof fn admitted_to_its_range(
   }
 
   use_at_place(uses, by_rank, i)
-  prove is_quota_after(uses, by_rank, ranges[chosen], i, quotas[chosen])
   prove place_by_use(uses, i) < ranges[chosen].1
-  if chosen > 0 {
-    prove is_quota_after(uses, by_rank, ranges[chosen - 1], i, quotas[chosen - 1])
-      and not quotas[chosen - 1].has_place_for(uses[i])
-    prove ranges[chosen - 1].1 <= place_by_use(uses, i)
-  }
-}
-
-proof fn next_quota(
-  uses: [Size],
-  by_rank: [Size],
-  range: (Size, Size),
-  i: Int,
-  before: Quota,
-  after: Quota,
-) {
-  require 0 <= i < uses.size,
-    is_quota_after(uses, by_rank, range, i, before),
-    after.least_uses == before.least_uses
-  require after.ties
-    == before.ties - Int(is_in_range(range, place_by_use(uses, i)) and uses[i] == before.least_uses)
-
-  claim is_quota_after(uses, by_rank, range, i + 1, after)
 }
 
 spec fn is_group_of(
@@ -223,17 +177,9 @@ proof fn groups_fill_ranges(
   claim below(groups, 3 * count) == dense.start_of_range(ranges, count)
 
   (by_use, end) = (all_places(use_keys(uses)), dense.start_of_range(ranges, count))
-  prove every i in 0..uses.size { (groups[i] < 3 * count) == (by_use[i] < end) } by {
-    prove is_group_of(uses, kinds, ranges, i, groups[i])
-  }
 
   same_counts(groups, 3 * count, by_use, end)
   places.each_place_is_used_once(use_keys(uses))
-  permutation_filter(by_use, range_list(0, uses.size), place => place < end)
-  permutation_size(
-    by_use.filter(place => place < end),
-    range_list(0, uses.size).filter(place => place < end),
-  )
   below_in_range(uses.size, end)
 }
 
@@ -258,14 +204,11 @@ proof fn rank_is_in_its_range(
   claim has_size_of_its_group(split, uses, groups, i)
 
   range = groups[i] / 3
-  prove is_group_of(uses, kinds, ranges, i, groups[i])
   ranges_are_apart(split, ranges, uses.size)
   groups_fill_ranges(uses, kinds, ranges, groups, range)
   groups_fill_ranges(uses, kinds, ranges, groups, range + 1)
   places.place_is_among_its_equals(groups, i)
-  places.below_grows(groups, 3 * range, groups[i])
   places.below_grows(groups, groups[i] + 1, 3 * (range + 1))
-  prove is_in_range(ranges[range], place_of(groups, i))
 }
 
 spec fn cost_at(split: Split, by_rank: [Size], place: Int) -> Int {
@@ -300,7 +243,6 @@ proof fn sizes_agree(split: Split, uses: [Size], by_rank: [Size], groups: [Int])
   }
 
   places.each_place_is_used_once(use_keys(uses))
-  permutation_sum(by_use, range_list(0, uses.size), place => cost_at(split, by_rank, place))
   costs_add_up(split, by_rank, by_rank.size)
 }
 
@@ -325,23 +267,9 @@ proof fn listed_in_order(
     every b in 0..ranks.size { is_before(split, ranks[a], tokens[a], ranks[b], tokens[b]) }
   } by {
     if a != b { places.sort_is_stable(groups, min(a, b), max(a, b)) }
-    prove is_group_of(uses, kinds, ranges, a, groups[a])
-      and is_group_of(uses, kinds, ranges, b, groups[b])
-    prove has_size_of_its_group(split, uses, groups, a)
-      and has_size_of_its_group(split, uses, groups, b)
   }
 
   order_by_rank(split, ranks, tokens, listed)
-  prove every later in 0..listed.size {
-    every earlier in 0..later {
-      if code_size(split, earlier) == code_size(split, later) {
-        key_of(listed[earlier]) < key_of(listed[later])
-      }
-    }
-  } by {
-    prove is_before(split, earlier, listed[earlier], later, listed[later])
-    unfold is_before(split, earlier, listed[earlier], later, listed[later])
-  }
 }
 
 spec fn is_before(split: Split, low: Int, first: Spelled, high: Int, second: Spelled) -> Bool {
@@ -366,12 +294,5 @@ proof fn order_by_rank(split: Split, ranks: [Int], tokens: [Spelled], listed: [S
     every earlier in 0..later {
       is_before(split, earlier, listed[earlier], later, listed[later])
     }
-  }
-
-  permutation_has_same_items(ranks, range_list(0, ranks.size))
-  prove every rank in 0..ranks.size {
-    any i in 0..ranks.size { ranks[i] == rank and tokens[i] == listed[rank] }
-  } by {
-    prove range_list(0, ranks.size)[rank] == rank
   }
 }

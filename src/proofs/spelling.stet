@@ -17,7 +17,6 @@ proof fn texts_join(
 
   if second.size > 0 {
     texts_join(all, some_tokens, start, first, middle, second[..second.size - 1])
-    prove (first + second)[..first.size + second.size - 1] == first + second[..second.size - 1]
   }
 }
 

@@ -69,12 +69,7 @@ proof fn one_count_changed(split: Split, uses: [Size], at: Int, count: Size) {
     == coded_size(split, uses) + (count - uses[at]) * dense.code_of(split, at).size
 
   last = uses.size - 1
-  if at < last {
-    one_count_changed(split, uses[..last], at, count)
-    prove uses.with_item_at(at, count)[..last] == uses[..last].with_item_at(at, count)
-  } else {
-    prove uses.with_item_at(at, count)[..last] == uses[..last]
-  }
+  if at < last { one_count_changed(split, uses[..last], at, count) }
 }
 
 proof fn swap_is_no_worse(split: Split, uses: [Size], at: Int) {
@@ -84,20 +79,5 @@ proof fn swap_is_no_worse(split: Split, uses: [Size], at: Int) {
 
   last = uses.size - 1
   continuers_grow(split, at / split, last / split)
-  prove dense.code_of(split, at).size <= dense.code_of(split, last).size
   one_count_changed(split, uses, at, uses[last])
-  one_count_changed(split, uses.with_item_at(at, uses[last]), last, uses[at])
-  prove uses.swapped(at, last) == uses.with_item_at(at, uses[last]).with_item_at(last, uses[at])
-}
-
-proof fn without_last(a: [Size], b: [Size]) {
-  require is_permutation(a, b), a.size == b.size, a.size > 0, a[a.size - 1] == b[b.size - 1]
-
-  claim is_permutation(a[..a.size - 1], b[..b.size - 1])
-
-  prove every count in a[..a.size - 1] + b[..b.size - 1] {
-    a[..a.size - 1].count_of(count) == b[..b.size - 1].count_of(count)
-  } by {
-    permutation_count_of(a, b, count)
-  }
 }
