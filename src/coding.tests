@@ -41,6 +41,12 @@ test "a long text has the codes that the dense code gives, and decodes again" {
   expect decode(split, numbered, coded) == ids.map(id => words[id]).join(" ").bytes
 }
 
+// The claims would also hold if every code were left to the plain encoder.
+test "every code of up to three bytes is a short one" {
+  expect short_codes(200, 20_000).size == 20_000
+  expect short_codes(255, 20_000).size == 3 * 255
+}
+
 test "ids are coded by their ranks" { expect encoded(2, [1, 2, 0], [0, 1, 2], []) == [1, 2, 0, 0] }
 
 test "ids that don't fit in 16 bits are coded too" {
