@@ -288,6 +288,24 @@ test "a newsletter that's saved under the output's name while it's being packed 
   })
 }
 
+test "a newsletter that takes the place of a folder while it's being packed isn't overwritten"
+    with scenarios {
+  with_archive_of_two(() => {
+    main_host().edit_disk(disk => { disk.folders["fete"] = true })
+    (packed, _) = sim.pause_at_file_operation(
+      2,
+      1m,
+      () => run_command("pack june.txt -o fete"),
+      _ => {
+        main_host().edit_disk(disk => { _ = disk.folders.swap_remove("fete") })
+        write_file("fete", "Fete")
+      },
+    )
+
+    expect read_file("fete") == "Fete" and packed.exit_code == 2
+  })
+}
+
 table Concurrent | arguments: Str {
   pack_may       | "pack 1947/may.txt -o news.pack"
   pack_june      | "pack june.txt -o news.pack"
