@@ -255,6 +255,8 @@ test "a newsletter that's saved while they're being unpacked isn't overwritten" 
   })
 }
 
+type OldOutput = nothing | empty_file | archive | folder
+
 // No system can rename a file only if what it replaces is unchanged, so a gap is left between the
 // last look and the rename. By then the whole archive has been written under a hidden name.
 test "a newsletter that's saved under the output's name while it's being packed isn't overwritten"
@@ -262,8 +264,11 @@ test "a newsletter that's saved under the output's name while it's being packed 
   with_archive_of_two(() => {
     expected = read_file_bytes("news.pack") else panic("it was just packed")
     remove_file("news.pack")
-    if each(false, true) {
-      expect run_command("pack june.txt -o news.pack") == CommandResult {}
+    match each(OldOutput.all) {
+      :nothing => {}
+      :empty_file => write_file("news.pack", "")
+      :archive => expect run_command("pack june.txt -o news.pack") == CommandResult {}
+      :folder => main_host().edit_disk(disk => { disk.folders["news.pack"] = true })
     }
 
     operation = each(1..=40)
@@ -273,7 +278,11 @@ test "a newsletter that's saved under the output's name while it's being packed 
       () => run_command("pack 1947/may.txt june.txt -o news.pack"),
       _ => {
         var is_written = false
-        main_host().edit_disk(disk => { is_written = disk.files.values().has(expected) })
+        main_host().edit_disk(disk => {
+          is_written = disk.files.values().has(expected)
+          _ = disk.folders.swap_remove("news.pack")
+        })
+
         write_file("news.pack", "Fete")
         is_written
       },

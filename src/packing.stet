@@ -20,11 +20,14 @@ pub fn pack(files: [cli.File], out: Path) {
     file_changes.Writer.sync,
   ]
 
-  // It only writes where it has seen no file, an empty one or an archive.
+  // `io.save` replaces whatever is there by then, so it's kept to devices, where nobody saves.
   claim before io.save(path, _, _) {
-    last io.stat(path) returned some(stat) and stat.kind is not :file
+    path.display().starts_with("/dev/")
+      and last io.stat(path) returned some(stat)
+      and stat.kind is not :file
   }
 
+  // Otherwise it only writes where it has seen no file, an empty one or an archive.
   claim before file_changes.save_by_writer(path, _, _) { saw_no_newsletter(path) }
 
   stored_names = files.map(file => name_for(file))
