@@ -37,7 +37,8 @@ pub fn pack(files: [cli.File], out: Path) {
 
   // Comparing the output with each input is left until that's open, unless something else is wrong.
   old = io.stat(out)
-  if not is_replaceable(out, old) {
+  is_device = old is some(stat) and stat.kind is not :file and is_in_dev(out.display())
+  if not is_device and not is_replaceable(out, old) {
     check_not_an_input(out, files)
     fail output_is_not_an_archive()
   }
@@ -48,11 +49,7 @@ pub fn pack(files: [cli.File], out: Path) {
   }
 
   plan = Plan(packers)
-  if old is some(stat) and stat.kind is not :file {
-    io.save(out, plan.bytes())
-  } else {
-    save(plan, out)
-  }
+  if is_device { io.save(out, plan.bytes()) } else { save(plan, out) }
 }
 
 spec fn saw_no_newsletter(path: Path) -> Bool {
@@ -70,11 +67,17 @@ fn name_for(file: cli.File) -> Name {
   names.of_path(file.text()) else fail Refusal { message: "{file.text()}: it's a folder" }
 }
 
+// This leaves out the folders below /dev that hold plain files, such as /dev/shm.
+fn is_in_dev(path: Str) -> Bool {
+  name = path.strip_prefix("/dev/") else return false
+  not name.trim_prefix("fd/").has('/')
+}
+
 // A slip such as `pack -o *.txt` mustn't cost a newsletter, so only an archive is ever replaced.
 fn is_replaceable(out: Path, old: io.Stat?) -> Bool {
   stat = old else return true
-  stat.kind is not :file
-    or stat.size == 0
+  if stat.kind is not :file { return false }
+  stat.size == 0
     or io.open(out).read_exact(0, archive.signature.size) == archive.signature.bytes.list()
 }
 

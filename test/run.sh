@@ -19,6 +19,15 @@ diff -r news restored/news
 # An archive can come through a pipe.
 cat news.pack | "$PROGRAM" show /dev/stdin news/1947/may.txt | cmp - news/1947/may.txt
 
+# It can go out through one too, but not to a pipe whose name a newsletter could take.
+for out in /dev/stdout /dev/fd/1; do
+  "$PROGRAM" pack news/1947/may.txt news/*.txt -o "$out" | cmp - news.pack
+done
+"$PROGRAM" pack news/empty.txt -o /dev/null
+mkfifo pipe
+if "$PROGRAM" pack news/empty.txt -o pipe 2> err; then fail "packed to a named pipe"; fi
+grep -q "isn't an archive" err
+
 # A link that's been planted in the folder isn't followed out of it.
 mkdir trap elsewhere
 ln -s ../elsewhere trap/news
