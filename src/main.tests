@@ -315,6 +315,20 @@ test "a newsletter that takes the place of a folder while it's being packed isn'
   })
 }
 
+// An editor or a shell's `>` makes the file first, and may write the text much later.
+test "a newsletter that's been opened but not yet written isn't overwritten" with scenarios {
+  with_archive_of_two(() => {
+    (packed, _) = sim.pause_at_file_operation(
+      2,
+      1m,
+      () => run_command("pack june.txt -o fete"),
+      _ => write_file("fete", ""),
+    )
+
+    expect read_file("fete") == "" and packed.exit_code == 2
+  })
+}
+
 table Concurrent | arguments: Str {
   pack_may       | "pack 1947/may.txt -o news.pack"
   pack_june      | "pack june.txt -o news.pack"
