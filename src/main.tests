@@ -264,13 +264,16 @@ test "a newsletter that's saved under the output's name while it's being packed 
   with_archive_of_two(() => {
     expected = read_file_bytes("news.pack") else panic("it was just packed")
     remove_file("news.pack")
-    match each(OldOutput.all) {
+    old_output = each(OldOutput.all)
+    match old_output {
       :nothing => {}
       :empty_file => write_file("news.pack", "")
       :archive => expect run_command("pack june.txt -o news.pack") == CommandResult {}
       :folder => main_host().edit_disk(disk => { disk.folders["news.pack"] = true })
     }
 
+    // A save may have got no further than emptying the file.
+    text = each("Fete", "")
     operation = each(1..=40)
     (packed, was_written) = sim.pause_at_file_operation(
       operation,
@@ -283,14 +286,17 @@ test "a newsletter that's saved under the output's name while it's being packed 
           _ = disk.folders.swap_remove("news.pack")
         })
 
-        write_file("news.pack", "Fete")
+        write_file("news.pack", text)
         is_written
       },
     )
 
     if operation == 40 { expect was_written is none }
-    if was_written == false {
-      expect read_file("news.pack") == "Fete"
+
+    // An empty file that's there by pack's first look is one that it was asked to replace.
+    is_asked_for = text == "" and (operation == 1 or old_output is :empty_file)
+    if was_written == false and not is_asked_for {
+      expect read_file("news.pack") == text
       expect packed
         == refused("the output already exists and isn't an archive, so it was left alone")
     }

@@ -49,7 +49,7 @@ pub fn pack(files: [cli.File], out: Path) {
   }
 
   plan = Plan(packers)
-  if is_device { io.save(out, plan.bytes()) } else { save(plan, out) }
+  if is_device { io.save(out, plan.bytes()) } else { save(plan, out, old) }
 }
 
 spec fn saw_no_newsletter(path: Path) -> Bool {
@@ -156,7 +156,12 @@ fn read_input(input: cli.File, output: io.Stat?) -> List<u8> {
 type Saving { writer: file_changes.Writer, ledger: Ledger }
 
 // Pieces are written while later ones are still being made.
-fn save(plan: Plan, out: Path) {
+fn save(plan: Plan, out: Path, old: io.Stat?) {
+  // The last look found no file, an archive, or just what was there at the start.
+  claim if succeeds {
+    last io.stat(out) returned found and (found is none or found == old or saw_signature(out))
+  }
+
   file_changes.save_by_writer(out, (edit writer) => {
     saving = cores.fold(
       plan.jobs(),
