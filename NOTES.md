@@ -23,7 +23,7 @@
 - Words that are used equally often get the shorter codes in alphabetical order.
 - A newsletter's name is its path as typed, without a leading "/", any "." part, or anything up to its last "..". `pack` refuses files whose names would clash, and doesn't look inside folders.
 - Only names and text are kept, and not dates or permissions.
-- `pack` replaces its output only if that's an archive or an empty file, and isn't one of its inputs. It looks when it starts, and again just before it renames the finished archive into place. A file that someone saves under that name between the second look and the rename is still replaced.
+- `pack` replaces its output only if that's an archive or an empty file, and isn't one of its inputs. It looks when it starts, and again just before it renames the finished archive into place, when a file that has been made or emptied meanwhile is left alone too. A file that someone saves under that name between the second look and the rename is still replaced.
 - `pack` also writes to a device that's named in /dev, such as /dev/stdout in a pipeline. It refuses a folder, and a pipe or a device under any other name.
 - `unpack` accepts a file that's already there with the same text. It stops at one with other text, or at a link, and keeps what it has restored so far.
 - `unpack` saves new files in batches, so if it's stopped or a save fails, the ones that are in place may not be the first in the archive. With more than 32 files or folders, it waits for all that anyone has written to that disk.

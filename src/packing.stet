@@ -157,7 +157,9 @@ type Saving { writer: file_changes.Writer, ledger: Ledger }
 
 // Pieces are written while later ones are still being made.
 fn save(plan: Plan, out: Path, old: io.Stat?) {
-  // The last look found no file, an archive, or just what was there at the start.
+  // The last look comes after the slow part, and finds no file, an archive or what was there at
+  // the start.
+  claim before io.stat(_) { file_changes.Writer.sync returned _ }
   claim if succeeds {
     last io.stat(out) returned found and (found is none or found == old or saw_signature(out))
   }
@@ -180,6 +182,13 @@ fn save(plan: Plan, out: Path, old: io.Stat?) {
     // Someone may have saved a newsletter there meanwhile, so this looks again, after the slow
     // part.
     writer.sync()
-    if not is_replaceable(out, io.stat(out)) { fail output_is_not_an_archive() }
+    if not is_still_replaceable(out, old) { fail output_is_not_an_archive() }
   })
+}
+
+// A file that has been made or emptied since the start is one whose text is on its way.
+fn is_still_replaceable(out: Path, old: io.Stat?) -> Bool {
+  now = io.stat(out)
+  if now?.size == 0 and now != old { return false }
+  is_replaceable(out, now)
 }
