@@ -104,6 +104,9 @@ fn text_of(opened: Archive, words: Vocabulary, listing: Listing) -> List<u8> {
 
 // A file that already has this text is accepted, so that an interrupted run can be repeated.
 fn restore(folder: io.Folder, name: Name, text: [u8]) {
+  // Whatever is in the way may be far too large for memory.
+  claim before io.Folder.read(_, _, max_bytes) { max_bytes <= text.size }
+
   parent = parent_of(name)
   if parent != "" { folder.make_folders(parent) }
   folder.save_new(name, text) catch e {

@@ -12,5 +12,19 @@ refuses() {
 }
 
 # This takes no space on the disk, but no machine's memory could hold it.
-truncate -s 1T film
-refuses "it isn't an archive" info film
+mkdir folder
+truncate -s 1T folder/film
+
+for command in "info FILE" "search FILE mill" "show FILE film" "unpack FILE --into out"; do
+  refuses "it isn't an archive" $(echo "$command" | sed 's,FILE,folder/film,')
+
+  # A pipe's writer is cut off long before it has finished.
+  { head -c 100000000 /dev/zero 2> /dev/null && touch finished || true; } |
+    refuses "it isn't an archive" $(echo "$command" | sed 's,FILE,/dev/stdin,')
+  [ ! -e finished ] || { echo "$command read all of a pipe"; exit 1; }
+done
+
+echo "The old mill" > film
+refuses "isn't an archive" pack film -o folder/film
+"$PROGRAM" pack film -o news.pack
+refuses "has other text" unpack news.pack --into folder
