@@ -44,10 +44,18 @@ pub fn open(path: Path) -> Archive {
 
   // A pipe can be read only once, and other versions have no index.
   if stat.kind is not :file or file.read_exact(0, header.size) != header.bytes.list() {
-    return of_bytes(file.read_all())
+    return of_bytes(read_whole(file))
   }
 
   with_index(:file(file), stat.size)
+}
+
+// Any other kind of file may be huge, or endless, so it's refused by its first bytes.
+fn read_whole(file: io.File) -> List<u8> {
+  var input = file.reader()
+  _ = input.fill(signature.size)
+  if not input.buffered().starts_with(signature) { fail Problem.not_an_archive }
+  input.read_all()
 }
 
 pub fn of_bytes(take bytes: List<u8>) -> Archive {

@@ -111,7 +111,7 @@ fn restore(folder: io.Folder, name: Name, text: [u8]) {
   if parent != "" { folder.make_folders(parent) }
   folder.save_new(name, text) catch e {
     if e.reason is not :exists { fail e }
-    if folder.read(name) != text {
+    if not has_text(folder, name, text) {
       fail Refusal { message: "{folder.name_of(name)} has other text, so it was left alone" }
     }
 
@@ -119,6 +119,14 @@ fn restore(folder: io.Folder, name: Name, text: [u8]) {
     folder.sync(name)
     folder.sync(parent)
   }
+}
+
+fn has_text(folder: io.Folder, name: Name, text: [u8]) -> Bool {
+  found = folder.read(name, max_bytes: text.size) catch io.Error { reason: :too_large, .. } {
+    return false
+  }
+
+  found == text
 }
 
 fn parent_of(name: Str) -> Str { name[..name.find_last('/') else 0] }
