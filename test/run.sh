@@ -35,3 +35,12 @@ if "$PROGRAM" unpack news.pack --into trap 2> err; then fail "unpacked through a
 [ -z "$(ls elsewhere)" ] || fail "wrote outside the folder"
 
 "$PROGRAM" --help | grep -q usage
+
+# This is the name that a stopped save of k.pack leaves behind.
+leftover=.k.pack.6974f102926fbe9d.saving~
+mkdir stopped
+echo "The newer text" > "stopped/$leftover"
+echo "The older text" > stopped/k.pack
+"$PROGRAM" pack "stopped/$leftover" stopped/k.pack -o stopped.pack
+"$PROGRAM" unpack stopped.pack --into again
+diff -r stopped again/stopped
