@@ -255,6 +255,55 @@ test "a newsletter that's saved while they're being unpacked isn't overwritten" 
   })
 }
 
+// Packs the files in this order, and expects them all back from an unpack and from a second one.
+fn expect_round_trip(files: [(Text, Text)]) {
+  for (name, text) in files { write_file(name, text) }
+  expect run_command("pack {files.map(file => file.0).join(" ")} -o all.pack") == CommandResult {}
+  for _ in 0..2 {
+    expect run_command("unpack all.pack --into again") == CommandResult {}
+    for (name, text) in files { expect read_file("again/{name}") == text }
+  }
+}
+
+// Returns each name that the command has in out/ at any moment.
+fn names_used_by(command: Str) -> List<Text> {
+  var names = Set<Text>()
+  for operation in 1..=80 {
+    (_, seen) = sim.pause_at_file_operation(
+      operation,
+      1m,
+      () => run_command(command),
+      _ => {
+        var paths = List<Text>()
+        main_host().edit_disk(disk => { paths = disk.files.keys() })
+        paths.filter(path => path.starts_with("out/"))
+      },
+    )
+
+    names.extend(seen else break)
+    for name in names { remove_file(name) }
+  }
+
+  names.keys()
+}
+
+test "files come back even if they have the names that the program uses while it saves"
+    with scenarios {
+  with_archive_of_two(() => {
+    first_names = names_used_by("unpack news.pack --into out")
+    expect first_names.size > 2
+
+    // Saving under those names takes further ones.
+    for name in first_names { write_file(name, "") }
+    expect run_command("pack {first_names.join(" ")} -o next.pack") == CommandResult {}
+    for name in first_names { remove_file(name) }
+    var names = names_used_by("unpack next.pack --into .").sorted()
+    expect names.size > first_names.size
+    if each(false, true) { names.reverse() }
+    expect_round_trip(names.map(name => (name, "text of {name}")))
+  })
+}
+
 type OldOutput = nothing | empty_file | archive | folder
 
 // No system can rename a file only if what it replaces is unchanged, so a gap is left between the
