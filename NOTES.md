@@ -27,4 +27,5 @@
 - `pack` also writes to a device that's named in /dev, such as /dev/stdout in a pipeline. It refuses a folder, and a pipe or a device under any other name.
 - `unpack` accepts a file that's already there with the same text. It stops at one with other text, or at a link, and keeps what it has restored so far.
 - `unpack` saves new files in batches, so if it's stopped or a save fails, the ones that are in place may not be the first in the archive. With more than 32 files or folders, it waits for all that anyone has written to that disk.
+- A `pack` or an `unpack` that's stopped can leave hidden files whose names end in ".saving~". The next save of the same file removes them. If an archive has such files, `unpack` restores them last.
 - Archives from the first version of the program can still be used. That version refuses the archives that this one packs.

@@ -1,6 +1,7 @@
 // Restores an archive's newsletters to a folder.
 import cores
 import file_changes
+import file_trees
 import io
 import ./archive { Archive, Listing }
 import ./names { Name }
@@ -30,13 +31,14 @@ pub fn unpack(opened: Archive, into: Path) {
   claim before file_changes.SaveBatch.stage(_, _, _, options, _) { options.overwrite is :nothing }
   claim before io.Folder.open_or_create(path) { path.display() == into.display() }
 
-  all = opened.list(_ => true)
+  all = with_leftovers_last(opened.list(_ => true))
   words = opened.first_tokens(opened.index.token_count)
   folder = io.Folder.open_or_create(into)
   _lock = folder.lock()  // Two runs would otherwise find each other's half-saved files in the way.
 
   // From the first name that's taken on, they go one at a time, so as to stop at the right one.
-  var saved = all.find_where(newsletter => not is_free(folder, newsletter.name)) else all.size
+  var saved =
+    all.find_where(next => is_leftover(next.name) or not is_free(folder, next.name)) else all.size
   _ = save_together(opened, words, all[..saved], folder) catch e {
     // Whatever else was in the way will be found again. A failed disk may not fail twice.
     if e is io.Error { reason: :other | :full, .. } { fail e }
@@ -47,6 +49,14 @@ pub fn unpack(opened: Archive, into: Path) {
     restore(folder, newsletter.name, text_of(opened, words, newsletter))
   }
 }
+
+// Saving a file clears away the hidden one that a stopped save of it left, whose name is longer. So
+// any files of that kind are restored after the rest, one at a time and shortest name first.
+fn with_leftovers_last(all: [Listing]) -> List<Listing> {
+  all.sorted_by(listing => if is_leftover(listing.name) { listing.name.size } else { 0 })
+}
+
+fn is_leftover(name: Name) -> Bool { file_trees.is_unfinished(last_part_of(name)) }
 
 // If the name can't be looked up, saving to it will say why.
 fn is_free(folder: io.Folder, name: Name) -> Bool {
@@ -92,8 +102,7 @@ fn stage(
   options = file_changes.SaveOptions { mode: 0o666, overwrite: :nothing }
   for newsletter in siblings {
     text = text_of(opened, words, newsletter)
-    name = newsletter.name.cut_last('/').1 else newsletter.name
-    batch.stage(parent, name, options, add => add(text))
+    batch.stage(parent, last_part_of(newsletter.name), options, add => add(text))
   }
 }
 
@@ -130,3 +139,4 @@ fn has_text(folder: io.Folder, name: Name, text: [u8]) -> Bool {
 }
 
 fn parent_of(name: Str) -> Str { name[..name.find_last('/') else 0] }
+fn last_part_of(name: Str) -> Str { name.cut_last('/').1 else name }
